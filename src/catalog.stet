@@ -1,0 +1,131 @@
+// The shop's table of fittings, and how it's read from CSV.
+import csv
+import ./cutting { Mm, Socket }
+
+// What the picker looks for on the shelf.
+pub data Part { code: Text, description: Text }
+
+pub table Shape | outlets: Int {
+  straight      | 2
+  elbow         | 2
+  tee           | 3
+}
+
+// A tee's sockets are the two ends of its straight run, and then its branch.
+pub data Fitting { part: Part, shape: Shape, sockets: List<Socket> }
+  where sockets.size == shape.outlets
+
+// A reducer whose spigot goes to the bottom of another part's socket. The face of its own socket is
+// measured from the end of the spigot, so it's the length of the whole bush.
+pub data Bush { part: Part, spigot: Mm, socket: Socket } where socket.diameter < spigot
+
+pub data Catalog { fittings: List<Fitting> = [], bushes: List<Bush> = [] }
+
+pub data TableError { line: Int, message: Text }
+
+table Kind | shape: Shape? {
+  elbow    | :elbow
+  tee      | :tee
+  coupling | :straight
+  reducer  | :straight
+  bush     | none
+}
+
+// A row as it's written.
+data Row { line: Int, code: Text, size: Text, face: Text, depth: Text }
+
+const required_columns: List<Text> = ["code", "kind", "size", "face", "depth"]
+
+pub fn read(text: Str) -> Catalog {
+  read_rows(text) catch csv.ParseError(e) {
+    fail TableError { line: e.line, message: "{e.kind.message()}" }
+  }
+}
+
+fn read_rows(text: Str) -> Catalog {
+  var reader = csv.named_reader(text, csv.guess_separator(text))
+  reader.rename_columns(name => name.trim().lower_ascii())
+  if required_columns.first_where(name => not reader.names.has(name)) is some(name) {
+    fail TableError { line: 1, message: "there's no column called {name}" }
+  }
+
+  var catalog = Catalog {}, codes = Set<Text>()
+  while reader.next() {
+    if reader.row.all(written => written.is_blank()) { continue }
+    row = Row {
+      line: reader.line,
+      code: cell(reader, "code"),
+      size: cell(reader, "size"),
+      face: cell(reader, "face"),
+      depth: cell(reader, "depth"),
+    }
+
+    if row.code.is_empty() { fail row.error("the code is blank") }
+    if codes.has(row.code) { fail row.error("the code {row.code} is used twice") }
+    codes.add(row.code)
+
+    kind = Kind.from_name(cell(reader, "kind").lower_ascii())
+      else fail row.error("the kind must be elbow, tee, coupling, reducer or bush")
+    var description = cell(reader, "description")
+    if description.is_empty() { description = "{kind.name} {row.size}" }
+    part = Part { code: row.code, description }
+    match kind.shape {
+      some(shape) => catalog.fittings.push(row.fitting(part, shape))
+      none => catalog.bushes.push(row.bush(part))
+    }
+  }
+
+  catalog
+}
+
+// A column that isn't there is blank.
+fn cell(reader: csv.Reader, column: Str) -> Text { (reader.get(column) else "").trim() }
+
+fn Row.error(self, message: Str) -> TableError { TableError { line: @line, message } }
+
+fn Row.fitting(self, take part: Part, shape: Shape) -> Fitting {
+  diameters = @numbers("size", @size, shape.outlets)
+  faces = @numbers("face", @face, shape.outlets)
+  depths = @numbers("depth", @depth, shape.outlets)
+  var sockets = List<Socket>()
+  for i in 0..shape.outlets { sockets.push(@socket(diameters[i], faces[i], depths[i])) }
+  Fitting { part, shape, sockets }
+}
+
+fn Row.bush(self, take part: Part) -> Bush {
+  diameters = @numbers("size", @size, 2)
+  if diameters[0] <= diameters[1] {
+    fail @error("a bush's size is its spigot and then its smaller socket, as in 22x15")
+  }
+
+  socket = @socket(diameters[1], @numbers("face", @face, 1)[0], @numbers("depth", @depth, 1)[0])
+  Bush { part, spigot: diameters[0], socket }
+}
+
+fn Row.socket(self, diameter: Mm, face: Mm, depth: Mm) -> Socket {
+  if depth > face {
+    fail @error("the depth {depth} is more than the face {face}")
+  }
+
+  Socket { diameter, face, depth }
+}
+
+// Reads a cell such as 22x22x15 as `count` numbers. A single number stands for all of them.
+fn Row.numbers(self, column: Str, written: Str, count: Int) -> List<Mm> {
+  var numbers = List<Mm>()
+  for digits in written.lower_ascii().replace("×", "x").split('x') {
+    some(number) = millimeters(digits.trim())
+      else fail @error("the {column} must be in whole millimeters above 0, and not \"{written}\"")
+    numbers.push(number)
+  }
+
+  if numbers.size == 1 { return List.filled(count, numbers[0]) }
+  if numbers.size != count {
+    wanted = if count == 1 { "one number" } else { "one number or {count}" }
+    fail @error("the {column} must be {wanted}, and not \"{written}\"")
+  }
+
+  numbers
+}
+
+fn millimeters(digits: Str) -> Mm? { Mm.of(try digits.parse_digits(10)) }

@@ -1,0 +1,67 @@
+fn with_header(rows: Str) -> Catalog { read("code,kind,size,face,depth\n{rows}") }
+
+fn refusal(rows: Str) -> Text {
+  _ = with_header(rows) catch e { return "{e.line}: {e.message}" }
+  "accepted"
+}
+
+test "a cell has one number for every socket, or one for each" {
+  expect with_header("T,tee,22x22x15,25,16 X 16 × 11").fittings == [
+    Fitting {
+      part: Part { code: "T", description: "tee 22x22x15" },
+      shape: :tee,
+      sockets: [
+        Socket { diameter: 22, face: 25, depth: 16 },
+        Socket { diameter: 22, face: 25, depth: 16 },
+        Socket { diameter: 15, face: 25, depth: 11 },
+      ],
+    },
+  ]
+}
+
+test "a bush has a spigot and one socket" {
+  expect with_header("B,bush,22x15,32,11").bushes == [
+    Bush {
+      part: Part { code: "B", description: "bush 22x15" },
+      spigot: 22,
+      socket: Socket { diameter: 15, face: 32, depth: 11 },
+    },
+  ]
+}
+
+test "a spreadsheet's export is read, with its own columns, order and blank rows" {
+  catalog = read(
+    "\u{feff}Price;Depth;Face;Size;Kind; Code;Description\r\n1,20;11;20;15;Elbow; E15 ;Bend\r\n;;;;;;\r\n"
+  )
+
+  expect catalog.fittings.map(fitting => fitting.part)
+    == [Part { code: "E15", description: "Bend" }]
+  expect catalog.fittings[0].sockets[1] == Socket { diameter: 15, face: 20, depth: 11 }
+}
+
+test "a row that can't be trusted is refused, with its line" {
+  expect refusal("E,elbow,15,20,11\nE,elbow,22,28,16") == "3: the code E is used twice"
+  expect refusal(",elbow,15,20,11") == "2: the code is blank"
+  expect refusal("V,valve,15,20,11") == "2: the kind must be elbow, tee, coupling, reducer or bush"
+  expect refusal("E,elbow,15,11,20") == "2: the depth 20 is more than the face 11"
+  expect refusal("T,tee,22x15,25,16") == `2: the size must be one number or 3, and not "22x15"`
+  expect refusal("B,bush,22x15,32x20,11") == `2: the face must be one number, and not "32x20"`
+  expect refusal("B,bush,{each("15x22", "22")},32,11")
+    == "2: a bush's size is its spigot and then its smaller socket, as in 22x15"
+  expect refusal("E,elbow,15,20").starts_with("2: ")
+}
+
+test "a measurement is a whole number above 0" {
+  bad = each("", "0", "-3", "10.5", "11x", "99999999999999999999")
+  expect refusal("E,elbow,15,20,{bad}")
+    == "2: the depth must be in whole millimeters above 0, and not \"{bad}\""
+}
+
+test "a missing column is named" {
+  expect read("code,kind,size,face\n") fails TableError {
+    line: 1,
+    message: "there's no column called depth",
+  }
+
+  expect read("") fails TableError { line: 1, .. }
+}
