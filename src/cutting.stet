@@ -3,11 +3,14 @@
 // The upper bound is 1,000 km. It's only there so that sums can't overflow.
 pub type Mm = Int where 1 <= it <= 1_000_000_000
 
+// A measurement that may be the sum of several parts.
+pub type Span = Int where it >= 1
+
 // One opening of a fitting.
 pub data Socket {
   diameter: Mm,  // of the pipe that it takes
-  face: Mm,      // from the center of the fitting to the mouth of the socket
-  depth: Mm,     // how far the pipe enters
+  face: Span,    // from the center of the fitting to the mouth of the socket
+  depth: Span,   // how far the pipe enters
 } where depth <= face
 
 // The part of a run that's inside the fitting and isn't pipe: from its center to the pipe's end.

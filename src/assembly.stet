@@ -1,0 +1,123 @@
+// Chooses the fitting for one junction, and the bushes that bring its sockets down to the pipes.
+import ./catalog { Bush, Catalog, Fitting, Part, Shape }
+import ./cutting { Mm, Socket }
+
+// A socket of a fitting, and the bushes that go into it, from the fitting outward.
+pub data Joint { socket: Socket, bushes: List<Bush> }
+
+// There's a joint for each pipe, in the order that the pipes were given.
+pub data Assembly { fitting: Fitting, joints: List<Joint> }
+
+// Each bush goes into a socket of its spigot's size, and the last socket is the pipe's size.
+pub spec fn steps_down(socket: Int, bushes: [Bush], pipe: Int) -> Bool {
+  if bushes.size == 0 { return socket == pipe }
+  bushes[0].spigot == socket
+    and bushes[bushes.size - 1].socket.diameter == pipe
+    and every i in 1..bushes.size { bushes[i].spigot == bushes[i - 1].socket.diameter }
+}
+
+pub spec fn takes(joint: Joint, pipe: Int) -> Bool {
+  steps_down(joint.socket.diameter, joint.bushes, pipe)
+}
+
+// The socket that the pipe itself meets, measured from the center of the fitting.
+pub fn Joint.mouth(self) -> Socket {
+  claim result.diameter
+    == if @bushes.size == 0 { @socket.diameter } else { @bushes[@bushes.size - 1].socket.diameter }
+  claim result.face - result.depth
+    == @socket.face - @socket.depth + @bushes.sum(bush => bush.socket.face - bush.socket.depth)
+  claim result.face >= @socket.face
+  claim if @bushes.size == 0 { result == @socket }
+
+  var mouth = @socket
+  for bush in @bushes {
+    bottom = mouth.allowance() + bush.socket.allowance()
+
+    // A short bush sinks below the mouth of the socket that it's in.
+    face = max(mouth.face, bottom + bush.socket.depth)
+    mouth = Socket { diameter: bush.socket.diameter, face, depth: face - bottom }
+  }
+
+  mouth
+}
+
+pub fn Assembly.parts(self) -> List<Part> {
+  [@fitting.part] + @joints.flat_map(joint => joint.bushes.map(bush => bush.part))
+}
+
+// Returns the assembly with the fewest parts, and of those the most compact. A tie goes to the
+// earlier row of the table. `pipes` are in the order of a Fitting's sockets.
+pub fn choose(stock: Catalog, shape: Shape, pipes: [Mm]) -> Assembly? {
+  require pipes.size == shape.outlets
+  claim if result is some(chosen) { suits(chosen, shape, pipes) }
+  claim if result is some(chosen) { stock.fittings.has(chosen.fitting) }
+
+  chains = pipes.map(pipe => chains_down_to(pipe, stock.bushes))
+  var best: Assembly? = none
+  for fitting in stock.fittings {
+    if fitting.shape != shape { continue }
+    for is_turned in [false, true] {
+      candidate = assemble(fitting, is_turned, chains) else continue
+      if best is some(rival) and rival.bulk() <= candidate.bulk() { continue }
+      best = candidate
+    }
+  }
+
+  best
+}
+
+// The assembly uses each socket of its fitting once, with a tee's branch as the branch, and takes
+// these pipes.
+pub spec fn suits(chosen: Assembly, shape: Shape, pipes: [Mm]) -> Bool {
+  joints = chosen.joints
+  sockets = chosen.fitting.sockets
+  chosen.fitting.shape == shape
+    and joints.size == pipes.size == sockets.size
+    and ((joints[0].socket == sockets[0] and joints[1].socket == sockets[1])
+      or (joints[0].socket == sockets[1] and joints[1].socket == sockets[0]))
+    and (joints.size == 2 or joints[2].socket == sockets[2])
+    and every i in 0..pipes.size { takes(joints[i], pipes[i]) }
+}
+
+fn Assembly.bulk(self) -> (Int, Int) {
+  (@joints.sum(joint => joint.bushes.size), @joints.sum(joint => joint.mouth().face))
+}
+
+// For each size of socket, the bushes that bring it down to one size of pipe.
+type Chains = Map<Mm, List<Bush>>
+
+// Any fitting can be turned around, which swaps its first two sockets.
+fn assemble(fitting: Fitting, is_turned: Bool, chains: [Chains]) -> Assembly? {
+  var sockets = fitting.sockets, joints = List<Joint>()
+  if is_turned { sockets.swap(0, 1) }
+  for i, socket in sockets {
+    joints.push(Joint { socket, bushes: try chains[i].get(socket.diameter) })
+  }
+
+  Assembly { fitting, joints }
+}
+
+fn chains_down_to(pipe: Mm, bushes: [Bush]) -> Chains {
+  claim every socket, chain in result { steps_down(socket, chain, pipe) }
+
+  var chains = Chains()
+  chains[pipe] = []
+
+  // Going up by size means that the best chain below a bush is known before the bush is tried.
+  for bush in bushes.sorted_by(each_bush => each_bush.spigot) {
+    rest = chains.get(bush.socket.diameter) else continue
+    chain = [bush] + rest
+    if chains.get(bush.spigot) is some(rival) and chain_bulk(rival) <= chain_bulk(chain) {
+      continue
+    }
+
+    chains[bush.spigot] = chain
+  }
+
+  chains
+}
+
+fn chain_bulk(chain: [Bush]) -> (Int, Int) {
+  inner = chain.sum(bush => bush.socket.allowance())
+  (chain.size, inner + (chain.last()?.socket.depth else 0))
+}
