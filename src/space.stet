@@ -1,0 +1,34 @@
+// Directions in the building. x grows to the east, y to the north and z upward.
+
+pub table Direction | x: Int | y: Int | z: Int {
+  north | 0 | 1 | 0
+  east | 1 | 0 | 0
+  south | 0 | -1 | 0
+  west | -1 | 0 | 0
+  up | 0 | 0 | 1
+  down | 0 | 0 | -1
+}
+
+pub fn Direction.opposite(self) -> Direction {
+  claim result.x == -@x and result.y == -@y and result.z == -@z
+
+  match self {
+    :north => :south
+    :east => :west
+    :south => :north
+    :west => :east
+    :up => :down
+    :down => :up
+  }
+}
+
+// Someone who faces up or down has no left.
+pub fn Direction.left(self) -> Direction? {
+  match self {
+    :north => :west
+    :east => :north
+    :south => :east
+    :west => :south
+    :up | :down => none
+  }
+}

@@ -1,0 +1,80 @@
+// What the words of a job mean, one at a time. src/job puts them together into runs.
+import ./cutting { Mm }
+import ./space { Direction }
+import ./speech { Quantity, Unclear, Unit, Words }
+
+pub type Way = toward(Direction) | left | right | straight
+
+pub type Term =
+  | length(Quantity)
+  | diameter(Mm)
+  | way(Way)
+  | branch
+  | back
+  | pause  // A phrase may go on after this.
+  | stop
+
+pub fn read_line(line: Str) -> List<Term> {
+  var words = Words(line), terms = List<Term>()
+  while not words.is_done() {
+    if words.quantity() is some(quantity) {
+      terms.push(if words.accept("pipe") { diameter(quantity) } else { :length(quantity) })
+      continue
+    }
+
+    word = words.next()
+    match word {
+      "in" | "of" | "diameter" | "dia" => terms.push(diameter_after(word, edit words))
+      "reduce" | "increase" | "change" => {
+        _ = words.accept("to")
+        terms.extend([:stop, diameter_after(word, edit words)])
+      }
+      "straight" => {
+        // In "straight up", it adds nothing.
+        if Direction.from_name(words.peek()) is none { terms.push(:way(:straight)) }
+      }
+      "back" => {
+        _ = ["to the tee", "at the tee", "to the main", "on the main"].any(
+          tail => words.accept(tail)
+        )
+        terms.push(:back)
+      }
+      "left" => terms.push(:way(:left))
+      "right" => terms.push(:way(:right))
+      "branch" | "tee" => terms.push(:branch)
+      "," | "and" => terms.push(:pause)
+      "then" | ";" | "." => terms.push(:stop)
+      "a" | "the" | "to" | "for" | "go" | "going" | "run" | "turn" | "on" | "off" | "ahead" => {}
+      else => {
+        direction = Direction.from_name(word)
+          else fail Unclear { message: "\"{word}\" has no meaning here" }
+        terms.push(:way(:toward(direction)))
+      }
+    }
+  }
+
+  terms + [:stop]
+}
+
+fn diameter_after(word: Str, edit words: Words) -> Term {
+  quantity = words.quantity() else fail Unclear { message: "\"{word}\" needs a diameter after it" }
+  _ = words.accept("pipe")
+  diameter(quantity)
+}
+
+fn diameter(quantity: Quantity) -> Term {
+  :diameter(millimeters(quantity.amount, quantity.unit else :mm))
+}
+
+// Nothing is ever rounded.
+pub fn millimeters(amount: speech.Amount, unit: Unit) -> Mm {
+  claim if succeeds { result * 1000 == amount.units * unit.millimeters }
+
+  thousandths = i128(amount.units) * unit.millimeters
+  said = "{amount.text().without_trailing_zeros()} {unit.name}"
+  if thousandths % 1000 != 0 {
+    fail Unclear { message: "{said} isn't a whole number of millimeters" }
+  }
+
+  Mm.of(thousandths / 1000) else fail Unclear { message: "{said} isn't from 1 mm to 1,000 km" }
+}
