@@ -1,0 +1,192 @@
+// Reads a spoken-style description of a job as a tree of runs.
+import ./cutting { Mm }
+import ./space { Direction }
+import ./speech { Quantity, Unclear, Unit }
+import ./terms { Term, Way }
+
+// Runs meet at nodes. Node 0 is where the job starts, and the run at index i ends at node i + 1.
+pub data Run {
+  from: Size,
+  direction: Direction,
+  length: Mm,  // center to center
+  diameter: Mm,
+  is_branch: Bool = false,  // It leaves its node by a tee, even if nothing else does.
+  line: Int = 1,
+}
+
+pub data Job { title: Text, runs: List<Run> }
+  where runs.size > 0 and every i, run in runs { run.from <= i }
+
+pub data JobError { line: Int, message: Text }
+
+pub fn read(text: Str) -> Job {
+  var title = "Pipe run sketch", walk = Walk {}
+  for index, written in text.trim_prefix("\u{feff}").lines() {
+    walk.line = index + 1
+    line = written.trim()
+    if line.lower_ascii().starts_with("job:") {
+      title = line[4..].trim()
+      continue
+    }
+
+    {
+      for term in terms.read_line(line.cut('#').0) { walk.hear(term) }
+    } catch Unclear(e) {
+      fail JobError { line: walk.line, message: e.message }
+    }
+  }
+
+  walk.finish() catch Unclear(e) { fail JobError { line: walk.line, message: e.message } }
+  Job { title, runs: walk.runs }
+}
+
+// Where someone who follows the pipe has got to.
+data Place {
+  node: Size = 0,
+  facing: Direction? = none,  // the last direction that wasn't up or down
+  diameter: Mm? = none,
+}
+
+// What's been said so far about the next run.
+data Phrase {
+  way: Way? = none,
+  length: Mm? = none,
+  diameter: Mm? = none,
+  is_branch: Bool = false,
+  is_back: Bool = false,
+}
+
+data Walk {
+  runs: List<Run> = [],
+  line: Int = 1,
+  place: Place = Place {},
+  tees: List<Place> = [],  // where "back" returns to
+  phrase: Phrase = Phrase {},
+  unit: Unit? = none,         // of the last length
+  follows_run: Bool = false,  // Only a pause has come since the last run.
+  is_diameter_unused: Bool = false,
+}
+
+fn unclear(message: Str) -> Unclear { Unclear { message } }
+
+fn Walk.hear(edit self, term: Term) {
+  match term {
+    :length(quantity) => {
+      if @phrase.length is not none {
+        fail unclear(`one run has two lengths (a diameter is said as "in 22 mm" or "22 mm pipe")`)
+      }
+
+      unit = quantity.unit else @implied_unit(quantity)
+      @unit = unit
+      @phrase.length = terms.millimeters(quantity.amount, unit)
+    }
+    :diameter(diameter) => {
+      if @phrase.diameter is not none { fail unclear("one run has two diameters") }
+      @phrase.diameter = diameter
+    }
+    :way(way) => {
+      if @phrase.way is not none {
+        fail unclear("one run has two directions (put a comma between runs)")
+      }
+
+      @phrase.way = way
+    }
+    :branch => {
+      if @phrase.is_branch { fail unclear("a branch needs a direction and a length") }
+      @phrase.is_branch = true
+    }
+    :back => @phrase.is_back = true
+    :pause => @end_phrase()
+    :stop => {
+      @end_phrase()
+      if @phrase.way is not none { fail unclear("a run has a direction, but no length") }
+      if @phrase.length is not none { fail unclear("a run has a length, but no direction") }
+      @follows_run = false
+    }
+  }
+}
+
+// "Two meters north, up one" is clear. "Two meters north, up 600" surely doesn't mean meters.
+fn Walk.implied_unit(self, quantity: Quantity) -> Unit {
+  if @unit is some(unit) and 20_000 <= i128(quantity.amount.units) * unit.millimeters < 20_000_000 {
+    return unit
+  }
+
+  fail unclear("say the unit of {quantity.amount.text().without_trailing_zeros()}: m, cm or mm")
+}
+
+// Acts on the phrase if it's complete, and otherwise leaves it to be added to.
+fn Walk.end_phrase(edit self) {
+  phrase = @phrase
+  if phrase.is_back {
+    if phrase != (Phrase { is_back: true }) {
+      fail unclear(`"back" returns to the last tee, and has to be said on its own`)
+    }
+
+    @check_diameter_was_used()
+    @place = @tees.pop() else fail unclear("there's no tee to go back to")
+  } else if phrase.way is some(way) and phrase.length is some(length) {
+    @add_run(way, length)
+  } else if phrase.diameter is some(diameter) and phrase == (Phrase { diameter }) {
+    if @follows_run {
+      fail unclear("which run is in {diameter} mm? Say it within that run, or say \"reduce to\"")
+    }
+
+    @check_diameter_was_used()
+    @place.diameter = diameter
+    @is_diameter_unused = true
+  } else {
+    return
+  }
+
+  @phrase = Phrase {}
+}
+
+fn Walk.add_run(edit self, way: Way, length: Mm) {
+  direction = @direction(way)
+  diameter = @phrase.diameter
+    else @place.diameter
+    else fail unclear(`the first run needs a diameter, as in "22 mm pipe"`)
+  if @phrase.is_branch {
+    if @runs.is_empty() { fail unclear("a branch needs a run to come off") }
+    @tees.push(@place)
+  }
+
+  @runs.push(Run {
+    from: @place.node,
+    direction,
+    length,
+    diameter,
+    is_branch: @phrase.is_branch,
+    line: @line,
+  })
+
+  facing = if direction is :up | :down { @place.facing } else { direction }
+  @place = Place { node: @runs.size, facing, diameter }
+  @follows_run = true
+  @is_diameter_unused = false
+}
+
+fn Walk.direction(self, way: Way) -> Direction {
+  left = @place.facing.map(facing => facing.left() else panic("nobody faces up or down"))
+  relative = match way {
+    :toward(direction) => return direction
+    :left => left
+    :right => left.map(direction => direction.opposite())
+    :straight => @runs.get(@place.node - 1).map(run => run.direction)
+  }
+
+  relative else fail unclear("the pipe isn't facing any way yet: say north, east, south or west")
+}
+
+fn Walk.check_diameter_was_used(self) {
+  if @is_diameter_unused {
+    fail unclear("a diameter was given, but no run comes after it")
+  }
+}
+
+fn Walk.finish(self) {
+  if @phrase.is_branch { fail unclear("a branch needs a direction and a length") }
+  if @runs.is_empty() { fail unclear("the job has no runs") }
+  @check_diameter_was_used()
+}

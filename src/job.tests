@@ -1,0 +1,97 @@
+// Each run as "node direction length/diameter", with a + for a branch.
+fn understood(text: Str) -> Text {
+  job = read(text) catch e { return "{e.line}: {e.message}" }
+  job.runs
+    .map(run => {
+      mark = if run.is_branch { "+" } else { "" }
+      "{run.from}{mark} {run.direction.name} {run.length}/{run.diameter}"
+    })
+    .join(", ")
+}
+
+test "the spec's customer is understood" {
+  expect understood("22 mm pipe, two meters north, up one, then a branch to the left, 600 mm in 15")
+    == "0 north 2000/22, 1 up 1000/22, 2+ west 600/15"
+}
+
+test "back returns to the last tee, with the main's diameter and facing" {
+  expect understood("""
+    east 1 m in 28
+    branch left 2 m in 22, branch up 1 m in 15, back, straight on 50 cm
+    back to the main, right 3 m
+    """)
+    == "0 east 1000/28, 1+ north 2000/22, 2+ up 1000/15, 2 north 500/22, 1 south 3000/28"
+}
+
+test "a diameter holds until it's changed" {
+  expect understood("1 m of 22 north and up one reduce to 15 east one, down one")
+    == "0 north 1000/22, 1 up 1000/22, 2 east 1000/15, 3 down 1000/15"
+  expect understood("north 1 m in 22; branch; reduce to 15; up 1; back; north 1")
+    == "0 north 1000/22, 1+ up 1000/15, 1 north 1000/22"
+}
+
+test "a title, comments and Windows line ends are allowed" {
+  job = read("\u{feff}Job: Flat #4 \r\n# from the meter\r\nup 1 m in 15  # riser\r\n")
+  expect job.title == "Flat #4"
+  expect job.runs == [Run { from: 0, direction: :up, length: 1000, diameter: 15, line: 3 }]
+}
+
+test "a bare number takes the last unit, unless that's doubtful" {
+  expect understood("north 600 mm in 15, up 20") == "0 north 600/15, 1 up 20/15"
+  expect understood("north 2 m in 15, up 19.999") == "0 north 2000/15, 1 up 19999/15"
+  expect understood("north 2 in 15") == "1: say the unit of 2: m, cm or mm"
+  expect understood("north 2 m in 15, up 20") == "1: say the unit of 20: m, cm or mm"
+  expect understood("north 600 mm in 15\nup one") == "2: say the unit of 1: m, cm or mm"
+}
+
+test "what's incomplete or has two meanings is refused" {
+  (said, message) = each(
+    ("a branch to the left", "a run has a direction, but no length"),
+    ("3 m then up", "a run has a length, but no direction"),
+    ("up 1 east 1", "one run has two directions"),
+    ("15 mm up 1 m", "one run has two lengths"),
+    ("up 1 in 15 of 22", "one run has two diameters"),
+    ("up 1, 15 mm pipe, east 1", "which run is in 15 mm?"),
+    ("reduce to 15", "a diameter was given, but no run comes after it"),
+    ("branch up 1, reduce to 15, back, north 1", "a diameter was given, but no run comes after it"),
+    ("branch up 1, back down 1", `"back" returns to the last tee`),
+    ("back", "there's no tee to go back to"),
+    ("branch", "a branch needs a direction and a length"),
+    ("branch, branch up 1", "a branch needs a direction and a length"),
+  )
+
+  expect understood("north 1 m in 22\n{said}").starts_with("2: {message}")
+}
+
+test "the first run has nothing to go by" {
+  expect understood("") == "1: the job has no runs"
+  expect understood("north 1 m") == `1: the first run needs a diameter, as in "22 mm pipe"`
+  expect understood("branch up 1 m in 15") == "1: a branch needs a run to come off"
+  expect understood(each("straight 1 m in 15", "up 1 m in 15, left 1"))
+    == "1: the pipe isn't facing any way yet: say north, east, south or west"
+}
+
+test "runs are read back as they were said" (
+  first: (Direction, Mm, Mm),
+  rest: List<(Direction, Mm, Mm)>,
+  style: u8,
+) {
+  said = [first] + rest
+  text = said
+    .map(((direction, length, diameter)) => match style % 3 {
+      0 => "{direction.name} {length}mm in {diameter}"
+      1 => "{length / 1000}.{(length % 1000).zero_pad(3)} meters of {diameter} mm pipe {direction.name}"
+      else => "change to {diameter}, go {direction.name}, for {length / 10}.{length % 10} cm"
+    })
+    .join(each(", ", " then ", "\n", ". "))
+  expect read(text).runs.map(run => (run.direction, run.length, run.diameter)) == said
+}
+
+const vocabulary = "north up left straight branch back then , and a half one twenty hundred point 1.5 22 m mm in pipe reduce to é . - # \n"
+
+test "any jumble of words is read or refused" (picks: List<u8>) {
+  words = vocabulary.split(' ').list()
+  _ = understood("north 1 m in 22, " + picks.map(pick => words[Int(pick) % words.size]).join(" "))
+}
+
+test "any text is read or refused" (text: Text) { _ = understood(text) }
