@@ -1,8 +1,6 @@
 import ./catalog
+import ./samples { shop }
 
-const shop_table: [u8] = embed "../examples/fittings.csv"
-
-fn shop() -> Catalog { catalog.read(shop_table.utf8_lossy()) }
 fn stock_of(rows: Str) -> Catalog { catalog.read("code,kind,size,face,depth\n{rows}") }
 
 fn codes(stock: Catalog, shape: Shape, pipes: [Mm]) -> Text {

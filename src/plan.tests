@@ -1,0 +1,63 @@
+import ./space
+import ./samples { Leg, Step, planned }
+
+fn parts(fitted: Plan) -> List<Text> {
+  fitted.junctions.map(each_junction => {
+    each_junction.assembly.parts().map(part => part.code).join("+")
+  })
+}
+
+fn refused(text: Str) -> Text {
+  _ = planned(text) catch JobError(e) { return "{e.line}: {e.message}" }
+  "accepted"
+}
+
+test "the spec's job gets an elbow and a reducing tee with a spare outlet" {
+  fitted = planned("22 mm pipe, two meters north, up one, then a branch to the left 600 mm in 15")
+  expect parts(fitted) == ["E22", "T22-22-15"]
+  expect fitted.pieces.map(piece => piece.cut) == [:length(1988), :length(979), :length(587)]
+  expect fitted.junctions[1].arms[1] == Arm { run: 1, role: :spare, direction: :up }
+}
+
+test "runs in line are joined by a coupling or a reducer" {
+  fitted = planned("east 1 m in 22, east 1 m, east 1 m in 15")
+  expect parts(fitted) == ["C22", "R22-15"]
+  expect fitted.pieces.map(piece => piece.cut) == [:length(999), :length(996), :length(997)]
+}
+
+test "a bush counts toward the allowance and toward being too short" {
+  expect planned("up 1 m in 28, east 56 mm in 22").pieces[1].cut == :length(16)
+  expect planned("up 1 m in 28, east 55 mm in 22").pieces[1].cut == :too_short(56)
+}
+
+test "a junction that can't be made is refused" {
+  expect refused("up 1 m in 35\neast 1")
+    == "2: at the end of run 1, the table has no elbow for 35 x 35 mm, even with bushes"
+  expect refused("up 1 m in 15, down 2")
+    == "1: at the end of run 1, two pipes would lie in the same place"
+  expect refused("up 1 m in 15\nbranch east 1\nback\nnorth 1")
+    == "4: at the end of run 1, three pipes meet at a corner, but a tee needs two of them in line"
+  expect refused("up 1 m in 15, branch up 1")
+    == "1: at the end of run 1, a branch goes straight on, and nothing leaves by the tee's side"
+}
+
+expect [0, 25, 26, 701, 702].map(index => junction_name(index)) == ["A", "Z", "AA", "ZZ", "AAA"]
+
+// The joint that the junction at this node has in this direction.
+fn meeting_at(fitted: Plan, node: Int, direction: space.Direction) -> Meeting? {
+  index = try fitted.junctions.find_where(candidate => candidate.node == node)
+  found = fitted.junctions[index]
+  arm = found.arms.find_where(candidate => candidate.direction == direction)
+    else panic("the fitting has no outlet that way")
+  Meeting { junction: index, joint: found.assembly.joints[arm] }
+}
+
+test "an end is open just where no other run meets it" (first: Leg, steps: List<Step>) {
+  fitted = planned(samples.job_text(first, steps))
+  for i, piece in fitted.pieces {
+    expect (piece.start is none) == (i == 0)
+    expect (piece.finish is none) == fitted.pieces.all(other => other.run.from != i + 1)
+    expect piece.start == meeting_at(fitted, piece.run.from, piece.run.direction)
+    expect piece.finish == meeting_at(fitted, i + 1, piece.run.direction.opposite())
+  }
+}
