@@ -11,10 +11,10 @@ pub type Role =
 pub data Arm { run: Size, role: Role, direction: Direction }
 
 pub table Misfit | message: Str {
-  doubles_back | "two pipes would lie in the same place"
-  no_side | "a branch goes straight on, and nothing leaves by the tee's side"
-  corner | "three pipes meet at a corner, but a tee needs two of them in line"
-  crowded | "more than three pipes meet, but a tee takes only three"
+  doubles_back   | "two pipes would lie in the same place"
+  no_side        | "a branch goes straight on, and nothing leaves by the tee's side"
+  corner         | "three pipes meet at a corner, but a tee needs two of them in line"
+  crowded        | "more than three pipes meet, but a tee takes only three"
 }
 
 // The cosine of the angle between two arms.
@@ -34,13 +34,17 @@ spec fn has_shape(arms: [Arm], shape: Shape) -> Bool {
 pub fn arrange(arms: [Arm]) -> (Shape, List<Arm>) {
   require arms.size >= 2
   claim if succeeds { has_shape(result.1, result.0) }
-  claim if succeeds { result.1.size == arms.size and every arm in arms { result.1.has(arm) } }
+  claim if succeeds {
+    result.1.size == arms.size and every arm in arms { result.1.has(arm) }
+  }
 
   if arms.size > 3 { fail Misfit.crowded }
   a = arms[0]
   b = arms[1]
   if a.direction == b.direction { fail Misfit.doubles_back }
-  if arms.size == 2 { return (if in_line(a, b) { :straight } else { :elbow }, [a, b]) }
+  if arms.size == 2 {
+    return (if in_line(a, b) { :straight } else { :elbow }, [a, b])
+  }
 
   c = arms[2]
   if c.role is :spare and c.direction == b.direction { fail Misfit.no_side }

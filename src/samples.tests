@@ -10,9 +10,9 @@ pub fn shop() -> Catalog { catalog.read(shop_table.utf8_lossy()) }
 pub fn planned(text: Str) -> Plan { plan.make(job.read(text), shop()) }
 
 pub table Bore | diameter: Int {
-  small | 15
-  medium | 22
-  large | 28
+  small        | 15
+  medium       | 22
+  large        | 28
 }
 
 // These lengths fall on both sides of what the shop's fittings need.

@@ -1,12 +1,12 @@
 // Directions in the building. x grows to the east, y to the north and z upward.
 
 pub table Direction | x: Int | y: Int | z: Int {
-  north | 0 | 1 | 0
-  east | 1 | 0 | 0
-  south | 0 | -1 | 0
-  west | -1 | 0 | 0
-  up | 0 | 0 | 1
-  down | 0 | 0 | -1
+  north             | 0      | 1      | 0
+  east              | 1      | 0      | 0
+  south             | 0      | -1     | 0
+  west              | -1     | 0      | 0
+  up                | 0      | 0      | 1
+  down              | 0      | 0      | -1
 }
 
 pub fn Direction.opposite(self) -> Direction {

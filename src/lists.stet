@@ -1,0 +1,119 @@
+// The cut list, the picking list and the flags, as rows of text.
+import printf
+import unicode { Align }
+import ./catalog { Part }
+import ./cutting { Cut, Mm }
+import ./plan { Meeting, Piece, Plan }
+
+pub data Row { cells: List<Text>, is_flagged: Bool = false }
+pub data Table { title: Text, columns: List<(Text, Align)>, rows: List<Row> }
+
+pub fn cut_list(fitted: Plan) -> Table {
+  var rows = List<Row>()
+  for i, piece in fitted.pieces {
+    run = piece.run
+    var cells: List<Text> = ["{i + 1}", "{run.diameter}", "{run.direction.name}", "{run.length}"]
+    cells.append(end_cells(piece.start, fitted))
+    cells.append(end_cells(piece.finish, fitted))
+    cells.push(cut_cell(piece.cut))
+    rows.push(Row { cells, is_flagged: piece.cut is :too_short(_) })
+  }
+
+  Table {
+    title: "Cut list (mm)",
+    columns: [
+      ("Run", :right),
+      ("Dia", :right),
+      ("Way", :left),
+      ("Stated", :right),
+      ("From", :left),
+      ("Enters", :right),
+      ("Allow", :right),
+      ("To", :left),
+      ("Enters", :right),
+      ("Allow", :right),
+      ("Cut", :right),
+    ],
+    rows,
+  }
+}
+
+fn cut_cell(cut: Cut) -> Text {
+  match cut {
+    :length(pipe) => "{pipe}"
+    :too_short(_) => "TOO SHORT"
+  }
+}
+
+fn end_cells(end: Meeting?, fitted: Plan) -> List<Text> {
+  meeting = end else return ["open", "-", "0"]
+  junction = fitted.junctions[meeting.junction]
+  codes = [junction.assembly.fitting.part.code] + meeting.joint.bushes.map(bush => bush.part.code)
+  mouth = meeting.joint.mouth()
+  ["{junction.name}: {codes.join(" + ")}", "{mouth.depth}", "{mouth.allowance()}"]
+}
+
+pub fn picking_list(fitted: Plan) -> Table {
+  parts = fitted.junctions.flat_map(junction => junction.assembly.parts())
+  var rows = List<Row>()
+  for entry in tally(parts).entry_list().sorted_by(each_entry => each_entry.key.code[..]) {
+    rows.push(Row { cells: ["{entry.value}", entry.key.code, entry.key.description] })
+  }
+
+  for diameter in Set.of(fitted.pieces.map(piece => piece.run.diameter)).keys().sorted() {
+    rows.push(pipe_row(diameter, fitted.pieces.filter(piece => piece.run.diameter == diameter)))
+  }
+
+  Table {
+    title: "Picking list",
+    columns: [("Quantity", :right), ("Code", :left), ("Description", :left)],
+    rows,
+  }
+}
+
+fn tally(parts: [Part]) -> Map<Part, Int> {
+  claim every part: Part {
+    (result.get(part) else 0) == parts.count(other => other == part)
+  }
+
+  var counts = Map<Part, Int>()
+  for part in parts { counts.increment(part) }
+  counts
+}
+
+fn pipe_row(diameter: Mm, pieces: [Piece]) -> Row {
+  lengths = pieces.filter_map(piece => if piece.cut is :length(pipe) { Int(pipe) } else { none })
+  left_out = pieces.size - lengths.size
+  var description = "{diameter} mm pipe, in {lengths.size.with_noun("piece", "pieces")}"
+  if left_out > 0 {
+    description.add(", without {left_out.with_noun("run", "runs")} too short to cut")
+  }
+
+  Row { cells: ["{lengths.sum()} mm", "pipe", description], is_flagged: left_out > 0 }
+}
+
+// What the clerk has to take up with the customer.
+pub fn flags(fitted: Plan) -> List<Text> {
+  var found = List<Text>()
+  for i, piece in fitted.pieces {
+    if piece.cut is :too_short(needs) {
+      found.push(
+        "Run {i + 1} is too short: it's {piece.run.length} mm, and its fittings need {needs} mm."
+      )
+    }
+  }
+
+  found
+}
+
+pub fn as_text(fitted: Plan) -> Text {
+  var text = "{printf.replace_control_chars(fitted.title)}\n"
+  for list in [cut_list(fitted), picking_list(fitted)] {
+    rows = [list.columns.map(column => column.0)] + list.rows.map(row => row.cells)
+    text.add("\n{list.title}\n{unicode.format_table(rows, list.columns.map(column => column.1))}")
+  }
+
+  found = flags(fitted)
+  if not found.is_empty() { text.add("\n{found.join("\n")}\n") }
+  text
+}

@@ -1,0 +1,66 @@
+import ./samples { Leg, Step, planned }
+
+test "the lists show each allowance, and give a short run no length" {
+  expect as_text(planned("job: Shed\nnorth 1 m in 28, up 100 mm in 22, east 50, down 300")) == """
+    Shed
+
+    Cut list (mm)
+    Run  Dia  Way    Stated  From             Enters  Allow  To      Enters  Allow        Cut
+      1   28  north    1000  open                  -      0  A: E28      19     16        984
+      2   22  up        100  A: E28 + B28-22      16     40  B: E22      16     12         48
+      3   22  east       50  B: E22               16     12  C: E22      16     12  TOO SHORT
+      4   22  down      300  C: E22               16     12  open         -      0        288
+
+    Picking list
+    Quantity  Code    Description
+           1  B28-22  Copper fitting reducer 28 x 22
+           2  E22     Copper elbow 22
+           1  E28     Copper elbow 28
+      336 mm  pipe    22 mm pipe, in 2 pieces, without 1 run too short to cut
+      984 mm  pipe    28 mm pipe, in 1 piece
+
+    Run 3 is too short: it's 50 mm, and its fittings need 56 mm.
+
+    """
+}
+
+fn number(cell: Str) -> Int {
+  if cell == "-" { 0 } else { cell.to_int() else panic("not a number") }
+}
+
+test "the printed numbers add up, or the run is flagged" (first: Leg, steps: List<Step>) {
+  fitted = planned(samples.job_text(first, steps))
+  for row in cut_list(fitted).rows {
+    [run, _, _, stated, _, enters_a, allow_a, _, enters_b, allow_b, cut] =
+      row.cells else panic("a row has 11 cells")
+    pipe = number(stated) - number(allow_a) - number(allow_b)
+    is_short = pipe < number(enters_a) + number(enters_b)
+    expect cut == if is_short { "TOO SHORT" } else { "{pipe}" }
+    expect row.is_flagged == is_short
+    expect flags(fitted).any(flag => flag.starts_with("Run {run} is too short")) == is_short
+  }
+}
+
+// In these jobs, the main always goes on, so every part is next to a pipe.
+test "the picking list has what the cut list names" (first: Leg, steps: List<Step>) {
+  fitted = planned(samples.job_text(first, steps))
+  var wanted = Map<Text, Int>(), seen = Set<Text>()
+  for row in cut_list(fitted).rows {
+    wanted.get_or_insert("{row.cells[1]} mm", 0) += row.cells[10].to_int() else 0
+    for end in [row.cells[4], row.cells[7]] {
+      (name, some(codes)) = end.cut_text(": ") else continue
+      for i, code in codes.split_text(" + ") {
+        if i > 0 or not seen.has(name) { wanted.increment(code) }
+      }
+
+      seen.add(name)
+    }
+  }
+
+  picked = Map.of(picking_list(fitted).rows, row => {
+    item = if row.cells[1] == "pipe" { row.cells[2].cut_text(" pipe").0 } else { row.cells[1][..] }
+    ("{item}", number(row.cells[0].trim_suffix(" mm")))
+  })
+
+  expect picked == wanted
+}
