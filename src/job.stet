@@ -1,6 +1,6 @@
 // Reads a spoken-style description of a job as a tree of runs.
 import ./cutting { Mm }
-import ./space { Direction }
+import ./space { Direction, Point }
 import ./speech { Quantity, Unclear, Unit }
 import ./terms { Term, Way }
 
@@ -18,6 +18,21 @@ pub data Job { title: Text, runs: List<Run> }
   where runs.size > 0 and every i, run in runs { run.from <= i }
 
 pub data JobError { line: Int, message: Text }
+
+// Where each node is, in millimeters from the start.
+pub fn positions(runs: [Run]) -> List<Point> {
+  var nodes: List<Point> = [[0, 0, 0]]
+  for run in runs {
+    nodes.push(space.moved(nodes[run.from], run.direction, run.length))
+  }
+
+  nodes
+}
+
+// Whether two runs meet at a node.
+pub fn are_joined(runs: [Run], earlier: Size, later: Size) -> Bool {
+  runs[later].from == earlier + 1 or runs[later].from == runs[earlier].from
+}
 
 pub fn read(text: Str) -> Job {
   var title = "Pipe run sketch", walk = Walk {}

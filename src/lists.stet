@@ -2,6 +2,7 @@
 import printf
 import unicode { Align }
 import ./catalog { Part }
+import ./clash
 import ./cutting { Cut, Mm }
 import ./plan { Meeting, Piece, Plan }
 
@@ -101,6 +102,10 @@ pub fn flags(fitted: Plan) -> List<Text> {
         "Run {i + 1} is too short: it's {piece.run.length} mm, and its fittings need {needs} mm."
       )
     }
+  }
+
+  for (earlier, later) in clash.find(fitted.runs()) {
+    found.push("Run {later + 1} collides with run {earlier + 1}.")
   }
 
   found

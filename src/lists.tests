@@ -64,3 +64,9 @@ test "the picking list has what the cut list names" (first: Leg, steps: List<Ste
 
   expect picked == wanted
 }
+
+test "a collision is flagged, though its pipes can still be cut" {
+  fitted = planned("north 2 m in 22, east 1, south 1, west 2")
+  expect flags(fitted) == ["Run 4 collides with run 1."]
+  expect fitted.pieces.all(piece => piece.cut is :length(_))
+}

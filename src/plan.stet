@@ -23,6 +23,8 @@ pub type Piece {
 
 pub data Plan { title: Text, junctions: List<Junction>, pieces: List<Piece> }
 
+pub fn Plan.runs(self) -> List<Run> { @pieces.map(piece => piece.run) }
+
 spec fn is_open_or_fits(end: Meeting?, run: Run) -> Bool {
   if end is some(meeting) { assembly.takes(meeting.joint, run.diameter) } else { true }
 }

@@ -32,3 +32,14 @@ pub fn Direction.left(self) -> Direction? {
     :up | :down => none
   }
 }
+
+// x, y and z.
+pub type Point = [Int; 3]
+
+pub fn moved(point: Point, direction: Direction, distance: Int) -> Point {
+  [
+    point[0] + direction.x * distance,
+    point[1] + direction.y * distance,
+    point[2] + direction.z * distance,
+  ]
+}
