@@ -1,0 +1,103 @@
+// Draws the pipes and their fittings.
+import markup
+import ./cutting { Mm }
+import ./plan { Junction, Plan }
+import ./plane { Segment, Vec }
+import ./svg
+import ./view { View }
+
+const socket_length = 15.0
+const bush_length = 10.0
+const half_gap = 9.0  // where a pipe passes behind another
+
+// How many diameters have a look of their own in sheet.css. After that, the looks repeat.
+const pipe_styles = 5
+
+pub fn diameters(fitted: Plan) -> List<Mm> {
+  Set.of(fitted.pieces.map(piece => piece.run.diameter)).keys().sorted()
+}
+
+// `rank` is the position in `diameters`.
+pub fn pipe_class(rank: Int) -> Text { "pipe size{rank % pipe_styles}" }
+
+pub fn draw(fitted: Plan, seen: View) -> List<Html> {
+  var marks = List<Html>()
+  sizes = diameters(fitted)
+  for i, piece in fitted.pieces {
+    rank = sizes.find(piece.run.diameter) else panic("every diameter is listed")
+    class: Text = if piece.cut is :too_short(_) { "pipe short" } else { pipe_class(rank) }
+    for part in visible_parts(seen.pipes[i], seen.hidden[i]) { marks.push(svg.line(class, part)) }
+  }
+
+  for junction in fitted.junctions { marks.append(fitting(junction, seen)) }
+  for end in open_ends(fitted, seen) { marks.push(svg.circle("open", end.at, 5)) }
+  marks
+}
+
+fn visible_parts(pipe: Segment, hidden: [F64]) -> List<Segment> {
+  gap = half_gap / pipe.span().length()
+  var parts = List<Segment>(), from = 0.0
+  for fraction in hidden {
+    if fraction - gap > from {
+      parts.push(Segment { from: pipe.at(from), to: pipe.at(fraction - gap) })
+    }
+
+    from = fraction + gap
+  }
+
+  if from < 1.0 { parts.push(Segment { from: pipe.at(from), to: pipe.to }) }
+  parts
+}
+
+fn fitting(junction: Junction, seen: View) -> List<Html> {
+  center = seen.nodes[junction.node]
+  var marks: List<Html> = [svg.circle("hub", center, 5)]
+  for i, arm in junction.arms {
+    heading = seen.corner.heading(arm.direction)
+    across = Vec { x: -heading.y, y: heading.x }.times(8.0)
+    var mouth = center.plus(heading.times(socket_length))
+    marks.push(svg.line("socket", Segment { from: center, to: mouth }))
+    marks.push(svg.line("rim", Segment { from: mouth.minus(across), to: mouth.plus(across) }))
+    for _ in junction.assembly.joints[i].bushes {
+      next = mouth.plus(heading.times(bush_length))
+      marks.push(svg.line("bush", Segment { from: mouth.plus(heading), to: next }))
+      mouth = next
+      rim = across.times(0.75)
+      marks.push(svg.line("rim", Segment { from: mouth.minus(rim), to: mouth.plus(rim) }))
+    }
+  }
+
+  marks
+}
+
+// `heading` points away from the pipework.
+pub data OpenEnd { at: Vec, heading: Vec, diameter: Mm }
+
+// The pipe ends that meet nothing, and the spare outlets of tees.
+pub fn open_ends(fitted: Plan, seen: View) -> List<OpenEnd> {
+  var ends = List<OpenEnd>()
+  for i, piece in fitted.pieces {
+    heading = seen.corner.heading(piece.run.direction)
+    diameter = piece.run.diameter
+    if piece.start is none {
+      ends.push(OpenEnd { at: seen.pipes[i].from, heading: heading.times(-1.0), diameter })
+    }
+
+    if piece.finish is none {
+      ends.push(OpenEnd { at: seen.pipes[i].to, heading, diameter })
+    }
+  }
+
+  for junction in fitted.junctions {
+    for i, arm in junction.arms {
+      if arm.role is not :spare { continue }
+      joint = junction.assembly.joints[i]
+      heading = seen.corner.heading(arm.direction)
+      distance = socket_length + bush_length * F64(joint.bushes.size) + 7.0
+      at = seen.nodes[junction.node].plus(heading.times(distance))
+      ends.push(OpenEnd { at, heading, diameter: joint.mouth().diameter })
+    }
+  }
+
+  ends
+}
