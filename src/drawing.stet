@@ -10,7 +10,7 @@ const socket_length = 15.0
 const bush_length = 10.0
 const half_gap = 9.0  // where a pipe passes behind another
 
-// How many diameters have a look of their own in sheet.css. After that, the looks repeat.
+// How many diameters have a look of their own in style.svg. After that, the looks repeat.
 const pipe_styles = 5
 
 pub fn diameters(fitted: Plan) -> List<Mm> {

@@ -6,16 +6,21 @@ import ./catalog { TableError }
 import ./job { JobError }
 import ./lists
 import ./plan { Plan }
+import ./sheet
+import ./view { Corner }
 
-// Turns a spoken-style list of pipe runs into a cut list and a picking list.
+// Turns a spoken-style list of pipe runs into an isometric drawing, with a cut list and a picking
+// list, as SVG.
 data Options {
   job: cli.File?,      // the runs (standard input if it's left out)
   fittings: cli.File,  // the shop's table of fittings, as CSV
   out: cli.File?,      // save to this file, and don't print
+  view: Corner?,       // the corner to look from (the clearest if it's left out)
+  lists: Bool,         // give just the lists, as plain text
 }
 
 Options is cli.Cli {
-  job as "JOB", fittings as "-f --fittings TABLE", out as "-o --out FILE"
+  job as "JOB", fittings as "-f --fittings TABLE", out as "-o --out FILE", view as "--view"
 }
 
 table Exit    | code: u8 {
@@ -59,7 +64,7 @@ fn load(options: Options) -> Plan {
 
 fn run(options: Options) -> Exit {
   fitted = load(options)
-  output = lists.as_text(fitted)
+  output = if options.lists { lists.as_text(fitted) } else { sheet.render(fitted, options.view) }
   io.save_or_print(options.out?.path(), add => add(output)) catch e {
     fail Stop { exit: :output_lost, message: "can't write the output: {e}" }
   }

@@ -16,11 +16,20 @@ fn refused(message: Str) -> CommandResult {
 }
 
 test "a job comes from a file or standard input, and is printed or saved" with scenarios {
-  expected = lists.as_text(samples.planned(spec_job))
+  expected = sheet.render(samples.planned(spec_job), none)
   with_tool(() => {
     expect run_command("job -f table") == CommandResult { stdout: expected }
     expect run_command("-f table -o sheet", input: spec_job) == CommandResult {}
     expect read_file("sheet") == expected
+  })
+}
+
+test "the corner can be chosen, or the drawing left out" with scenarios {
+  fitted = samples.planned(spec_job)
+  with_tool(() => {
+    expect run_command("job -f table --view nw")
+      == CommandResult { stdout: sheet.render(fitted, :nw) }
+    expect run_command("job -f table --lists") == CommandResult { stdout: lists.as_text(fitted) }
   })
 }
 

@@ -49,5 +49,18 @@ pub fn Segment.bounds(self, margin: F64) -> Bounds {
 }
 
 pub fn Bounds.overlaps(self, other: Bounds) -> Bool {
-  @low.x <= other.high.x and other.low.x <= @high.x and @low.y <= other.high.y and other.low.y <= @high.y
+  @low.x <= other.high.x
+    and other.low.x <= @high.x
+    and @low.y <= other.high.y
+    and other.low.y <= @high.y
+}
+
+pub fn enclosing(all_bounds: [Bounds]) -> Bounds {
+  var whole = all_bounds[0]
+  for bounds in all_bounds {
+    whole.low = Vec { x: min(whole.low.x, bounds.low.x), y: min(whole.low.y, bounds.low.y) }
+    whole.high = Vec { x: max(whole.high.x, bounds.high.x), y: max(whole.high.y, bounds.high.y) }
+  }
+
+  whole
 }

@@ -1,5 +1,6 @@
-// The few SVG elements that the sheet is made of. Their looks are in sheet.css.
+// The few SVG elements that the sheet is made of. Their looks are in style.svg.
 import markup
+import unicode
 import ./plane { Segment, Vec }
 
 pub fn pixels(value: F64) -> Text { value.to_fixed(1) }
@@ -29,3 +30,12 @@ pub fn group(class: Str, shift: Vec, content: [Html]) -> Html {
     <g class="{class}" transform="translate({pixels(shift.x)} {pixels(shift.y)})">\n{content}</g>\n
     """
 }
+
+pub fn rectangle(class: Str, corner: Vec, size: Vec) -> Html {
+  """
+    <rect class="{class}" x="{pixels(corner.x)}" y="{pixels(corner.y)}" width="{pixels(size.x)}" height="{pixels(size.y)}"/>\n
+    """
+}
+
+// The width of text in the sheet's usual font, whose letters are all as wide as each other.
+pub fn text_width(words: Str) -> F64 { F64(unicode.display_width(words)) * 7.9 }
