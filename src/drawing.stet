@@ -6,7 +6,7 @@ import ./plane { Segment, Vec }
 import ./svg
 import ./view { View }
 
-const socket_length = 15.0
+const socket_length = 18.0
 const bush_length = 10.0
 const half_gap = 9.0  // where a pipe passes behind another
 
@@ -51,19 +51,18 @@ fn visible_parts(pipe: Segment, hidden: [F64]) -> List<Segment> {
 
 fn fitting(junction: Junction, seen: View) -> List<Html> {
   center = seen.nodes[junction.node]
-  var marks: List<Html> = [svg.circle("hub", center, 5)]
+  var marks: List<Html> = [svg.circle("hub", center, 4)]
   for i, arm in junction.arms {
     heading = seen.corner.heading(arm.direction)
-    across = Vec { x: -heading.y, y: heading.x }.times(8.0)
+    across = Vec { x: -heading.y, y: heading.x }.times(7.0)
     var mouth = center.plus(heading.times(socket_length))
     marks.push(svg.line("socket", Segment { from: center, to: mouth }))
-    marks.push(svg.line("rim", Segment { from: mouth.minus(across), to: mouth.plus(across) }))
+    marks.push(svg.line("rim", plane.around(mouth, across)))
     for _ in junction.assembly.joints[i].bushes {
       next = mouth.plus(heading.times(bush_length))
       marks.push(svg.line("bush", Segment { from: mouth.plus(heading), to: next }))
       mouth = next
-      rim = across.times(0.75)
-      marks.push(svg.line("rim", Segment { from: mouth.minus(rim), to: mouth.plus(rim) }))
+      marks.push(svg.line("rim", plane.around(mouth, across)))
     }
   }
 

@@ -64,3 +64,16 @@ pub fn enclosing(all_bounds: [Bounds]) -> Bounds {
 
   whole
 }
+
+pub fn Segment.distance(self, other: Segment) -> F64 {
+  if @crossing(other) is none { @end_distance(other) } else { 0.0 }
+}
+
+pub fn Segment.shifted(self, by_vector: Vec) -> Segment {
+  Segment { from: @from.plus(by_vector), to: @to.plus(by_vector) }
+}
+
+// The segment that reaches as far as `half` to each side of the point.
+pub fn around(center: Vec, half: Vec) -> Segment {
+  Segment { from: center.minus(half), to: center.plus(half) }
+}

@@ -1,6 +1,7 @@
 // Puts the drawing and the lists on one SVG page.
 import markup
 import ./drawing
+import ./labels
 import ./lists { Table }
 import ./plan { Plan }
 import ./plane { Segment, Vec }
@@ -61,8 +62,9 @@ fn Page.add_line(edit self, class: Str, words: Str, scale: F64 = 1.0) {
 }
 
 fn Page.add_drawing(edit self, fitted: Plan, seen: view.View) {
-  marks = drawing.draw(fitted, seen)
-  bounds = plane.enclosing(seen.pipes.map(pipe => pipe.bounds(50.0)))
+  placed = labels.place(fitted, seen)
+  marks = drawing.draw(fitted, seen) + placed.marks
+  bounds = placed.bounds()
   size = bounds.high.minus(bounds.low)
   @width = max(@width, size.x + compass_room + 2.0 * margin)
   frame = Vec { x: @width, y: max(size.y + 2.0 * margin, 200.0) }
