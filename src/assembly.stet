@@ -27,7 +27,11 @@ pub fn Joint.mouth(self) -> Socket {
   claim result.face - result.depth
     == @socket.face - @socket.depth + @bushes.sum(bush => bush.socket.face - bush.socket.depth)
   claim result.face >= @socket.face
-  claim if @bushes.size == 0 { result == @socket }
+  claim if @bushes.last() is some(bush) {
+    result.depth >= bush.socket.depth
+  } else {
+    result == @socket
+  }
 
   var mouth = @socket
   for bush in @bushes {
@@ -50,7 +54,7 @@ pub fn Assembly.parts(self) -> List<Part> {
 pub fn choose(stock: Catalog, shape: Shape, pipes: [Mm]) -> Assembly? {
   require pipes.size == shape.outlets
   claim if result is some(chosen) { suits(chosen, shape, pipes) }
-  claim if result is some(chosen) { stock.fittings.has(chosen.fitting) }
+  claim if result is some(chosen) { is_stocked(chosen, stock) }
 
   chains = pipes.map(pipe => chains_down_to(pipe, stock.bushes))
   var best: Assembly? = none
@@ -79,6 +83,12 @@ pub spec fn suits(chosen: Assembly, shape: Shape, pipes: [Mm]) -> Bool {
     and every i in 0..pipes.size { takes(joints[i], pipes[i]) }
 }
 
+pub spec fn is_stocked(chosen: Assembly, stock: Catalog) -> Bool {
+  stock.fittings.has(chosen.fitting) and every joint in chosen.joints {
+    every bush in joint.bushes { stock.bushes.has(bush) }
+  }
+}
+
 fn Assembly.bulk(self) -> (Int, Int) {
   (@joints.sum(joint => joint.bushes.size), @joints.sum(joint => joint.mouth().face))
 }
@@ -99,6 +109,9 @@ fn assemble(fitting: Fitting, is_turned: Bool, chains: [Chains]) -> Assembly? {
 
 fn chains_down_to(pipe: Mm, bushes: [Bush]) -> Chains {
   claim every socket, chain in result { steps_down(socket, chain, pipe) }
+  claim every _, chain in result {
+    every bush in chain { bushes.has(bush) }
+  }
 
   var chains = Chains()
   chains[pipe] = []

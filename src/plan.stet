@@ -33,7 +33,13 @@ spec fn all_fit(ends: [Meeting?], runs: [Run]) -> Bool {
   ends.size == runs.size and every i, end in ends { is_open_or_fits(end, runs[i]) }
 }
 
-pub fn end_at(end: Meeting?) -> End {
+fn end_at(end: Meeting?) -> End {
+  // Piece's claim calls this too, so it has to be right by itself.
+  claim (result is :open) == (end is none)
+  claim if end is some(meeting) {
+    result is :fitted(socket) and socket == meeting.joint.mouth()
+  }
+
   if end is some(meeting) { :fitted(meeting.joint.mouth()) } else { :open }
 }
 
@@ -49,7 +55,7 @@ pub fn make(work: Job, stock: Catalog) -> Plan {
   // No run is dropped, added or changed.
   claim if succeeds { result.pieces.map(piece => piece.run) == work.runs }
   claim if succeeds {
-    every fitted in result.junctions { stock.fittings.has(fitted.assembly.fitting) }
+    every fitted in result.junctions { assembly.is_stocked(fitted.assembly, stock) }
   }
 
   runs = work.runs
@@ -99,7 +105,7 @@ fn arms_by_node(runs: [Run]) -> List<List<Arm>> {
 
 fn fit(name: Str, node: Size, arms: [Arm], runs: [Run], stock: Catalog) -> Junction {
   require arms.size >= 2
-  claim if succeeds { stock.fittings.has(result.assembly.fitting) }
+  claim if succeeds { assembly.is_stocked(result.assembly, stock) }
   claim if succeeds {
     result.assembly.joints.size == result.arms.size and every i, arm in result.arms {
       arm.run < runs.size and assembly.takes(result.assembly.joints[i], runs[arm.run].diameter)
