@@ -18,3 +18,22 @@
 3. A run too short for its fittings is flagged, and never given a cut length.
 4. Every run that I said is on the sheet, as I said it. What can't be understood is refused.
 5. The picking list has just the parts that the drawing uses, and all are from the shop's table.
+
+## Other rules
+- A junction gets the fewest parts, then the most compact ones, and then the table's earliest row.
+  Stock levels and prices play no part.
+- A larger fitting is bushed down if the table has no other, even at every socket.
+- Two runs in line stay two pieces, joined by a coupling or a reducer.
+- A bush is taken to go to the bottom of its socket.
+- A tee's spare outlet has the diameter of the run that arrives at it.
+- A job is refused if it doubles back, or if three pipes meet at a corner, or four meet at all.
+- `back` restores the diameter and the facing that held before the branch.
+- A diameter on its own, after a run and a comma, is refused, since it could belong to either run.
+  So is a comma between digits.
+- A length is never rounded: a fraction of a millimeter is refused. So is any measurement over
+  1,000 km, which keeps the sums from overflowing.
+- A run that collides keeps its cut length, and its flag names the first earlier run that it hits.
+- The picking list's pipe is the sum of the cut lengths, with nothing added for the saw or for waste.
+  It leaves out runs that are too short, and says so.
+- The drawing isn't to scale, but keeps the order of the junctions along each axis.
+- `--out` may not name the job's file or the table.
