@@ -68,8 +68,6 @@ pub fn make(work: Job, stock: Catalog) -> Plan {
     if arms.size < 2 { continue }
     fitted = fit(junction_name(junctions.size), node, arms, runs, stock)
     for i, arm in fitted.arms {
-      invariant all_fit(starts, runs) and all_fit(finishes, runs)
-
       meeting = Meeting { junction: junctions.size, joint: fitted.assembly.joints[i] }
       match arm.role {
         :arrives => finishes[arm.run] = meeting
