@@ -97,7 +97,7 @@ pub fn Words.quantity(edit self) -> Quantity? {
 }
 
 fn Words.number(edit self) -> Amount? {
-  if @accept("half a") { return 0.5 }
+  if @accept("half a") or @accept("a half") { return 0.5 }
   if unit_named(@peek(1)) is not none and @accept("a") { return 1 }
 
   var numeral = ""

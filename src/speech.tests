@@ -17,7 +17,7 @@ test "quantities are read as people say them" {
   expect heard("two meters north") == "2 m north"
   expect heard("one") == "1 ?"
   expect heard("a metre up") == "1 m up"
-  expect heard("half a meter") == "0.5 m"
+  expect heard(each("half a meter", "a half meter")) == "0.5 m"
   expect heard("a meter and a half") == "1.5 m"
   expect heard("two and a half meters") == "2.5 m"
   expect heard("one point zero five m") == "1.05 m"
