@@ -74,3 +74,78 @@ test "whatever fails, the saved sheet is the old one or the new one" with scenar
     check_all_or_nothing("job -f table -o sheet")
   })
 }
+
+const small_table = """
+  code,kind,size,face,depth,description
+  E15,elbow,15,20,11,Copper elbow 15
+  E22,elbow,22,28,16,Copper elbow 22
+  E22-15,elbow,22x15,26x23,16x11,Copper reducing elbow 22 x 15
+  T22,tee,22,29,16,Copper tee 22
+  T22-22-15,tee,22x22x15,25x25x24,16x16x11,Copper reducing tee 22 x 22 x 15
+  C22,coupling,22,17,16,Copper coupling 22
+  B22-15,bush,22x15,32,11,Copper fitting reducer 22 x 15
+  """
+
+fn lists_for(said: Str) -> CommandResult {
+  write_file("small", small_table)
+  run_command("--fittings small --lists", input: "{said}\n")
+}
+
+fn printed(text: Str) -> CommandResult { CommandResult { stdout: "{text}\n" } }
+
+test "a run to a tee has the tee at its far end" with scenarios {
+  with_tool(() => {
+    expect lists_for("22 mm pipe, north 2 m, east 1 m to a tee, then up 500 mm in 15")
+      == printed("""
+        Pipe run sketch
+
+        Cut list (mm)
+        Run  Dia  Way    Stated  From          Enters  Allow  To            Enters  Allow   Cut
+          1   22  north    2000  open               -      0  A: E22            16     12  1988
+          2   22  east     1000  A: E22            16     12  B: T22-22-15      16      9   979
+          3   15  up        500  B: T22-22-15      11     13  open               -      0   487
+
+        Picking list
+        Quantity  Code       Description
+               1  E22        Copper elbow 22
+               1  T22-22-15  Copper reducing tee 22 x 22 x 15
+          487 mm  pipe       15 mm pipe, in 1 piece
+         2967 mm  pipe       22 mm pipe, in 2 pieces
+        """)
+  })
+}
+
+test "the first run can lead to a tee" with scenarios {
+  with_tool(() => {
+    expect lists_for(
+      "22 mm pipe, two meters north to a tee, left 30 cm, up 20, back to the tee, right 1.5 m"
+    )
+      == printed("""
+        Pipe run sketch
+
+        Cut list (mm)
+        Run  Dia  Way    Stated  From    Enters  Allow  To      Enters  Allow   Cut
+          1   22  north    2000  open         -      0  A: T22      16     13  1987
+          2   22  west      300  A: T22      16     13  B: E22      16     12   275
+          3   22  up        200  B: E22      16     12  open         -      0   188
+          4   22  east     1500  A: T22      16     13  open         -      0  1487
+
+        Picking list
+        Quantity  Code  Description
+               1  E22   Copper elbow 22
+               1  T22   Copper tee 22
+         3937 mm  pipe  22 mm pipe, in 4 pieces
+        """)
+  })
+}
+
+test "a tee that could be at either end of a run is refused" with scenarios {
+  with_tool(() => {
+    expect lists_for("22 mm pipe, north 2 m, east 1 m tee, up 1 m") == refused(
+      `line 1 of the job: a tee could be at either end of this run: say "east 1 m to a tee" for the far end, or "a tee, east 1 m" for the start`
+    )
+    expect lists_for("22 mm pipe, north 2 m, east to a tee, 1 m, up 1 m") == refused(
+      `line 1 of the job: a run needs its direction and its length before "to a tee", as in "east 1 m to a tee"`
+    )
+  })
+}
