@@ -87,7 +87,85 @@ test "runs are read back as they were said" (
   expect read(text).runs.map(run => (run.direction, run.length, run.diameter)) == said
 }
 
-const vocabulary = "north up left straight branch back then , and a half one twenty hundred point 1.5 22 m mm in pipe reduce to é . - # \n"
+// Every way of putting up to three small words or breaks between two others.
+fn links() -> List<Text> {
+  words = ["", " to", " a", " the", " on", ",", " and", " then", "\n"]
+  words.flat_map(first => words.flat_map(second => words.map(third => "{first}{second}{third}")))
+}
+
+test "a tee that's said after a whole run is at its far end, or is refused" {
+  (before, runs) = each(
+    ("east 1 m in 22", "0 east 1000/22, 1+"),
+    ("north 2 m in 22, 1 m east", "0 north 2000/22, 1 east 1000/22, 2+"),
+    ("north 2 m in 22, east, for 1 m", "0 north 2000/22, 1 east 1000/22, 2+"),
+    ("north 2 m in 22, branch east 1 m", "0 north 2000/22, 1+ east 1000/22, 2+"),
+  )
+
+  tee = each("tee", "branch")
+  for link in links() {
+    has_break = [",", "and", "then", "\n"].any(word => link.contains(word))
+    heard = understood("{before}{link} {tee}, up 1 m")
+    if has_break or link.ends_with("to a") or link.ends_with("to the") {
+      expect heard == "{runs} up 1000/22"
+    } else {
+      expect heard.starts_with("1: a tee could be at either end")
+    }
+  }
+}
+
+const to_a_tee = ["to a tee", "to the tee", "to a branch", "to the branch"]
+
+test "half a run can't lead to a tee" {
+  (half, rest) = each(("east", "1 m"), ("1 m", "east"), ("branch east in 15", "1 m"))
+  expect understood("north 2 m in 22\n{half}{each("", ",")} {each(to_a_tee)}, {rest}, up 1 m")
+    .starts_with(`2: a run needs its direction and its length before "to a tee"`)
+}
+
+test "going back to a tee never makes another" {
+  expect understood("north 2 m in 22, branch up 1, back to the tee, north 1")
+    == "0 north 2000/22, 1+ up 1000/22, 1 north 1000/22"
+  expect understood("north 2 m in 22, branch up 1, back {each("to a tee", "to the branch")}, up 1")
+    .starts_with(`1: "back" returns to the last tee`)
+}
+
+// The runs, or none if the job is refused.
+fn runs_of(text: Str) -> List<Run>? {
+  job = read(text) catch _ { return none }
+  job.runs
+}
+
+// Pieces of a job, which may or may not make sense together.
+const fragments = [
+  "",
+  ",",
+  "then",
+  "east",
+  "1 m",
+  "left 1",
+  "up 30 cm,",
+  "in 15",
+  "reduce to 18",
+  "branch",
+  "back,",
+  "branch up 1 m, back,",
+]
+
+// Expects two wordings to be read alike, whatever is said on either side of them.
+fn expect_alike(wording: Str, other: Str) {
+  for first in fragments {
+    for second in fragments {
+      before = "north 2 m in 22 {first} {second}"
+      for next in fragments {
+        after = "{next} down 1, back, straight on 1"
+        expect runs_of("{before} {wording} {after}") == runs_of("{before} {other} {after}")
+      }
+    }
+  }
+}
+
+test "to a tee is always read as then a tee" { expect_alike(each(to_a_tee), ", then a tee") }
+
+const vocabulary = "north up left straight branch tee the back then , and a half one twenty hundred point 1.5 22 m mm in pipe reduce to é . - # \n"
 
 test "any jumble of words is read or refused" (picks: List<u8>) {
   words = vocabulary.split(' ').list()

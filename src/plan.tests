@@ -61,3 +61,19 @@ test "an end is open just where no other run meets it" (first: Leg, steps: List<
     expect piece.finish == meeting_at(fitted, i + 1, piece.run.direction.opposite())
   }
 }
+
+test "the tees are at the junctions where they were said to be" (first: Leg, steps: List<Step>) {
+  var said = List<Int>(), run_count = 1
+  for step in steps {
+    if step.branch is not none {
+      said.push(run_count)
+      run_count += 1
+    }
+
+    run_count += 1
+  }
+
+  wording = each("\nbranch", ", then a tee,", " to a tee, then", " to the branch")
+  fitted = planned(samples.job_text(first, steps).replace("\nbranch", wording))
+  expect fitted.junctions.filter(found => found.arms.size == 3).map(tee => tee.node) == said
+}
