@@ -1,6 +1,9 @@
 # Notes
 
 ## Open questions about the spec
+- **Whose diameter is it in "reduce to 15 to a tee"?** It's the main's, as in "reduce to 15, then a
+  tee", so `back` returns to 15. Likewise "north 2 m, in 15 to a tee" is refused. Rule 7 asks for
+  this, though the ticket on tees only spoke of "to a tee" after a run's direction or length.
 - **What does a bare number mean, as in "up one"?** It takes the unit of the length before it. Where
   that would give 20 m or more, or less than 20 mm, the clerk is asked to say the unit.
 - **Which way is left?** It's the left of someone who walks along the pipe. Going up or down doesn't
@@ -18,6 +21,8 @@
 3. A run too short for its fittings is flagged, and never given a cut length.
 4. Every run that I said is on the sheet, as I said it. What can't be understood is refused.
 5. The picking list has just the parts that the drawing uses, and all are from the shop's table.
+6. A tee is at the junction where I said it was, or the job is refused.
+7. A job gives the same sheet whether I say "to a tee" or ", then a tee".
 
 ## Other rules
 - A junction gets the fewest parts, then the most compact ones, and then the table's earliest row.
@@ -28,6 +33,7 @@
 - A tee's spare outlet has the diameter of the run that arrives at it.
 - A job is refused if it doubles back, or if three pipes meet at a corner, or four meet at all.
 - `back` restores the diameter and the facing that held before the branch.
+- `back to a tee` and `back to the branch` are refused. They never mean `back, then a tee`.
 - A diameter on its own, after a run and a comma, is refused, since it could belong to either run.
   So is a comma between digits.
 - A length is never rounded: a fraction of a millimeter is refused. So is any measurement over

@@ -106,19 +106,41 @@ fn Walk.hear(edit self, term: Term) {
 
       @phrase.way = way
     }
-    :branch => {
-      if @phrase.is_branch { fail unclear("a branch needs a direction and a length") }
-      @phrase.is_branch = true
+    :branch => @start_branch()
+    :to_branch => {
+      if (@phrase.way is none) != (@phrase.length is none) {
+        fail unclear(
+          `a run needs its direction and its length before "to a tee", as in "east 1 m to a tee"`
+        )
+      }
+
+      // "Back to a tee" doesn't ask for a new one, so it's left to be refused.
+      if not @phrase.is_back { @stop() }
+      @start_branch()
     }
     :back => @phrase.is_back = true
     :pause => @end_phrase()
-    :stop => {
-      @end_phrase()
-      if @phrase.way is not none { fail unclear("a run has a direction, but no length") }
-      if @phrase.length is not none { fail unclear("a run has a length, but no direction") }
-      @follows_run = false
-    }
+    :stop => @stop()
   }
+}
+
+// Puts a tee at the start of the run that's being said.
+fn Walk.start_branch(edit self) {
+  if @phrase.way is not none and @phrase.length is not none {
+    fail unclear(
+      `a tee could be at either end of this run: say "east 1 m to a tee" for the far end, or "a tee, east 1 m" for the start`
+    )
+  }
+
+  if @phrase.is_branch { fail unclear("a branch needs a direction and a length") }
+  @phrase.is_branch = true
+}
+
+fn Walk.stop(edit self) {
+  @end_phrase()
+  if @phrase.way is not none { fail unclear("a run has a direction, but no length") }
+  if @phrase.length is not none { fail unclear("a run has a length, but no direction") }
+  @follows_run = false
 }
 
 // "Two meters north, up one" is clear. "Two meters north, up 600" surely doesn't mean meters.

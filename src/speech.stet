@@ -83,6 +83,16 @@ pub fn Words.accept(edit self, phrase: Str) -> Bool {
   true
 }
 
+// Whether these words came just before.
+pub fn Words.follows(self, phrase: Str) -> Bool {
+  wanted = phrase.words().list()
+  for i, word in wanted {
+    if @words.get(@at - wanted.size + i) != word { return false }
+  }
+
+  true
+}
+
 // Reads a number and its unit, if a number comes next.
 pub fn Words.quantity(edit self) -> Quantity? {
   var amount = try @number()

@@ -10,6 +10,7 @@ pub type Term =
   | diameter(Mm)
   | way(Way)
   | branch
+  | to_branch  // "to a tee", which ends the run before it
   | back
   | pause  // A phrase may go on after this.
   | stop
@@ -17,6 +18,12 @@ pub type Term =
 pub fn read_line(line: Str) -> List<Term> {
   var words = Words(line), terms = List<Term>()
   while not words.is_done() {
+    branch: Term = if words.follows("to a") or words.follows("to the") {
+      :to_branch
+    } else {
+      :branch
+    }
+
     if words.quantity() is some(quantity) {
       terms.push(if words.accept("pipe") { diameter(quantity) } else { :length(quantity) })
       continue
@@ -41,7 +48,7 @@ pub fn read_line(line: Str) -> List<Term> {
       }
       "left" => terms.push(:way(:left))
       "right" => terms.push(:way(:right))
-      "branch" | "tee" => terms.push(:branch)
+      "branch" | "tee" => terms.push(branch)
       "," | "and" => terms.push(:pause)
       "then" | ";" | "." => terms.push(:stop)
       "a" | "the" | "to" | "for" | "go" | "going" | "run" | "turn" | "on" | "off" | "ahead" => {}
