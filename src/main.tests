@@ -149,3 +149,59 @@ test "a tee that could be at either end of a run is refused" with scenarios {
     )
   })
 }
+
+test "a size before branch is the diameter" with scenarios {
+  with_tool(() => {
+    expect lists_for(
+      "22 mm pipe, north 2 m, then a 15 mm branch to the left, 600 mm, back, straight on 1 m"
+    )
+      == printed("""
+        Pipe run sketch
+
+        Cut list (mm)
+        Run  Dia  Way    Stated  From          Enters  Allow  To            Enters  Allow   Cut
+          1   22  north    2000  open               -      0  A: T22-22-15      16      9  1991
+          2   15  west      600  A: T22-22-15      11     13  open               -      0   587
+          3   22  north    1000  A: T22-22-15      16      9  open               -      0   991
+
+        Picking list
+        Quantity  Code       Description
+               1  T22-22-15  Copper reducing tee 22 x 22 x 15
+          587 mm  pipe       15 mm pipe, in 1 piece
+         2982 mm  pipe       22 mm pipe, in 2 pieces
+        """)
+  })
+}
+
+test "a run can lead to a tee of a given size, and meters are still a length" with scenarios {
+  with_tool(() => {
+    expect lists_for(
+      "22 mm pipe, up 1 m to a 15 mm tee, east 400 mm, back, up 800 mm, a 2 m branch north"
+    )
+      == printed("""
+        Pipe run sketch
+
+        Cut list (mm)
+        Run  Dia  Way    Stated  From          Enters  Allow  To            Enters  Allow   Cut
+          1   22  up       1000  open               -      0  A: T22-22-15      16      9   991
+          2   15  east      400  A: T22-22-15      11     13  open               -      0   387
+          3   22  up        800  A: T22-22-15      16      9  B: T22            16     13   778
+          4   22  north    2000  B: T22            16     13  open               -      0  1987
+
+        Picking list
+        Quantity  Code       Description
+               1  T22        Copper tee 22
+               1  T22-22-15  Copper reducing tee 22 x 22 x 15
+          387 mm  pipe       15 mm pipe, in 1 piece
+         3756 mm  pipe       22 mm pipe, in 3 pieces
+        """)
+  })
+}
+
+test "a branch that has only a size and a direction is refused" with scenarios {
+  with_tool(() => {
+    expect lists_for("22 mm pipe, north 2 m, then a 15 mm branch to the left") == refused(
+      `line 1 of the job: the branch has a diameter of 15 mm, but no length (say it as "a 15 mm tee, left 1 m")`
+    )
+  })
+}
