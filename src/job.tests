@@ -165,6 +165,49 @@ fn expect_alike(wording: Str, other: Str) {
 
 test "to a tee is always read as then a tee" { expect_alike(each(to_a_tee), ", then a tee") }
 
+test "a branch has the size and the length that were said, and the main keeps its own" (
+  size: Mm,
+  length: Mm,
+) {
+  tee = each("tee", "branch")
+  branch = each(
+    "{size} mm {tee} to the left, {length} mm",
+    "{size} {tee}, {length} mm left",
+    "{length / 10}.{length % 10} cm {tee} to the left in {size}",
+    "{length / 1000}.{(length % 1000).zero_pad(3)} m {tee} left of {size} mm pipe",
+  )
+
+  expect understood("north 2 m in 22, then a {branch}, back, north 1 m")
+    == "0 north 2000/22, 1+ west {length}/{size}, 1 north 1000/22"
+}
+
+test "a 15 mm branch is always read as a branch in 15" {
+  (wording, other) = each(
+    ("a 15 mm branch", "a branch in 15"),
+    ("a fifteen tee", "a tee in 15"),
+    ("to a 15 mm tee", ", then a tee in 15"),
+    ("to the 15 branch", ", then a branch in 15"),
+    ("to a hundred mil tee", ", then a tee in 100"),
+  )
+
+  expect_alike(wording, other)
+}
+
+test "a branch's size is never its length, nor the unit of the next" {
+  expect understood("north 2 m in 22, a 15 mm branch left one")
+    == "0 north 2000/22, 1+ west 1000/15"
+  branch = each("a 600 mm branch to the left", "left 600 mm tee", "left 600 branch")
+  expect understood("north 2 m in 22, {branch}{each("", ", up 1 m", ", back", " then 1 m")}")
+    .starts_with("1: the branch has a diameter of 600 mm, but no length")
+}
+
+test "a tee with a size has to be at a clear end of its run too" {
+  expect understood("north 2 m in 22 {each("a", "to", "")} 15 mm tee, up 1 m")
+    .starts_with("1: a tee could be at either end")
+  expect understood("north 2 m in 22, {each("east", "1 m")} to a 15 mm tee, up 1 m")
+    .starts_with(`1: a run needs its direction and its length before "to a tee"`)
+}
+
 const vocabulary = "north up left straight branch tee the back then , and a half one twenty hundred point 1.5 22 m mm in pipe reduce to é . - # \n"
 
 test "any jumble of words is read or refused" (picks: List<u8>) {
