@@ -22,7 +22,8 @@
 4. Every run that I said is on the sheet, as I said it. What can't be understood is refused.
 5. The picking list has just the parts that the drawing uses, and all are from the shop's table.
 6. A tee is at the junction where I said it was, or the job is refused.
-7. A job gives the same sheet whether I say "to a tee" or ", then a tee".
+7. A job gives the same sheet whether I say "to a tee" or ", then a tee", and whether I say
+   "a 15 mm branch" or "a branch in 15".
 
 ## Other rules
 - A junction gets the fewest parts, then the most compact ones, and then the table's earliest row.

@@ -100,6 +100,7 @@ fn Walk.hear(edit self, term: Term) {
       @phrase.diameter = diameter
     }
     :way(way) => {
+      @check_sized_branch_has_length()
       if @phrase.way is not none {
         fail unclear("one run has two directions (put a comma between runs)")
       }
@@ -118,7 +119,10 @@ fn Walk.hear(edit self, term: Term) {
       if not @phrase.is_back { @stop() }
       @start_branch()
     }
-    :back => @phrase.is_back = true
+    :back => {
+      @check_sized_branch_has_length()
+      @phrase.is_back = true
+    }
     :pause => @end_phrase()
     :stop => @stop()
   }
@@ -138,6 +142,7 @@ fn Walk.start_branch(edit self) {
 
 fn Walk.stop(edit self) {
   @end_phrase()
+  @check_sized_branch_has_length()
   if @phrase.way is not none { fail unclear("a run has a direction, but no length") }
   if @phrase.length is not none { fail unclear("a run has a length, but no direction") }
   @follows_run = false
@@ -214,6 +219,16 @@ fn Walk.direction(self, way: Way) -> Direction {
   }
 
   relative else fail unclear("the pipe isn't facing any way yet: say north, east, south or west")
+}
+
+// Whoever says "a 600 mm branch to the left" may think that they've given its length.
+fn Walk.check_sized_branch_has_length(self) {
+  diameter = @phrase.diameter else return
+  if @phrase.is_branch and @phrase.way is not none and @phrase.length is none {
+    fail unclear(
+      "a run has a direction, but no length ({diameter} mm is the branch's diameter: add a length, as in \"a 15 mm tee, left 1 m\")"
+    )
+  }
 }
 
 fn Walk.check_diameter_was_used(self) {

@@ -198,7 +198,7 @@ test "a branch's size is never its length, nor the unit of the next" {
     == "0 north 2000/22, 1+ west 1000/15"
   branch = each("a 600 mm branch to the left", "left 600 mm tee", "left 600 branch")
   expect understood("north 2 m in 22, {branch}{each("", ", up 1 m", ", back", " then 1 m")}")
-    .starts_with("1: the branch has a diameter of 600 mm, but no length")
+    .starts_with("1: a run has a direction, but no length (600 mm is the branch's diameter")
 }
 
 test "a tee with a size has to be at a clear end of its run too" {

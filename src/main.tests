@@ -201,7 +201,7 @@ test "a run can lead to a tee of a given size, and meters are still a length" wi
 test "a branch that has only a size and a direction is refused" with scenarios {
   with_tool(() => {
     expect lists_for("22 mm pipe, north 2 m, then a 15 mm branch to the left") == refused(
-      `line 1 of the job: the branch has a diameter of 15 mm, but no length (say it as "a 15 mm tee, left 1 m")`
+      `line 1 of the job: a run has a direction, but no length (15 mm is the branch's diameter: add a length, as in "a 15 mm tee, left 1 m")`
     )
   })
 }

@@ -18,14 +18,15 @@ pub type Term =
 pub fn read_line(line: Str) -> List<Term> {
   var words = Words(line), terms = List<Term>()
   while not words.is_done() {
-    branch: Term = if words.follows("to a") or words.follows("to the") {
-      :to_branch
-    } else {
-      :branch
-    }
-
+    // This has to come before the quantity, which may be the tee's size.
+    branch: Term = if is_after_to_a(words) { :to_branch } else { :branch }
     if words.quantity() is some(quantity) {
-      terms.push(if words.accept("pipe") { diameter(quantity) } else { :length(quantity) })
+      if quantity.unit is none | some(:mm) and (words.accept("branch") or words.accept("tee")) {
+        terms.extend([branch, diameter(quantity)])
+      } else {
+        terms.push(if words.accept("pipe") { diameter(quantity) } else { :length(quantity) })
+      }
+
       continue
     }
 
@@ -61,6 +62,11 @@ pub fn read_line(line: Str) -> List<Term> {
   }
 
   terms + [:stop]
+}
+
+// In "to a hundred mm tee", the "a" is still to come, as part of the number.
+fn is_after_to_a(words: Words) -> Bool {
+  words.follows("to a") or words.follows("to the") or (words.follows("to") and words.peek() == "a")
 }
 
 fn diameter_after(word: Str, edit words: Words) -> Term {
