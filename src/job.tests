@@ -42,6 +42,8 @@ test "a bare number takes the last unit, unless that's doubtful" {
   expect understood("north 2 in 15") == "1: say the unit of 2: m, cm or mm"
   expect understood("north 2 m in 15, up 20") == "1: say the unit of 20: m, cm or mm"
   expect understood("north 600 mm in 15\nup one") == "2: say the unit of 1: m, cm or mm"
+  expect understood("north 30 cm in 15, up 19.9") == "1: say the unit of 19.9: m, cm or mm"
+  expect understood("north 30 cm in 15, up 20") == "0 north 300/15, 1 up 200/15"
 }
 
 test "what's incomplete or has two meanings is refused" {

@@ -205,3 +205,10 @@ test "a branch that has only a size and a direction is refused" with scenarios {
     )
   })
 }
+
+test "a small bare number after centimeters is refused" with scenarios {
+  with_tool(() => {
+    expect lists_for("22 mm pipe, north 2 m, up 30 cm, east 3")
+      == refused("line 1 of the job: say the unit of 3: m, cm or mm")
+  })
+}
