@@ -150,6 +150,16 @@ fn Walk.stop(edit self) {
 
 // "Two meters north, up one" is clear. "Two meters north, up 600" surely doesn't mean meters.
 fn Walk.implied_unit(self, quantity: Quantity) -> Unit {
+  // A number that could well be meters is never taken for less, and no other is taken for meters.
+  claim if succeeds { (result is :m) == (quantity.amount < 20) }
+  claim if succeeds { @unit == result }
+  claim succeeds == match @unit {
+    some(:m) => 0.02 <= quantity.amount < 20
+    some(:cm) => 20 <= quantity.amount < 2000
+    some(:mm) => 20 <= quantity.amount < 20_000
+    none => false
+  }
+
   if @unit is some(unit) and 20_000 <= i128(quantity.amount.units) * unit.millimeters < 20_000_000 {
     return unit
   }
