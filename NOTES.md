@@ -4,8 +4,6 @@
 - **Whose diameter is it in "reduce to 15 to a tee"?** It's the main's, as in "reduce to 15, then a
   tee", so `back` returns to 15. Likewise "north 2 m, in 15 to a tee" is refused. Rule 7 asks for
   this, though the ticket on tees only spoke of "to a tee" after a run's direction or length.
-- **What does a bare number mean, as in "up one"?** It takes the unit of the length before it. Where
-  that would give 20 m or more, or less than 20 mm, the clerk is asked to say the unit.
 - **Which way is left?** It's the left of someone who walks along the pipe. Going up or down doesn't
   turn them, so "north, up, left" ends by going west.
 - **What if the main isn't carried on after a branch?** The junction is still a tee, and its
@@ -26,6 +24,9 @@
    "a 15 mm branch" or "a branch in 15".
 
 ## Other rules
+- A bare number, as in "up one", takes the unit of the length before it. The clerk is asked to say the
+  unit if the number is under 20 and follows centimeters or millimeters, or if it would give 20 m or
+  more, or less than 20 mm.
 - A junction gets the fewest parts, then the most compact ones, and then the table's earliest row.
   Stock levels and prices play no part.
 - A larger fitting is bushed down if the table has no other, even at every socket.

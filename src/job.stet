@@ -148,7 +148,8 @@ fn Walk.stop(edit self) {
   @follows_run = false
 }
 
-// "Two meters north, up one" is clear. "Two meters north, up 600" surely doesn't mean meters.
+// "Two meters north, up one" is clear. "Two meters north, up 600" surely doesn't mean meters, and
+// "up 30 cm, east 3" may well.
 fn Walk.implied_unit(self, quantity: Quantity) -> Unit {
   // A number that could well be meters is never taken for less, and no other is taken for meters.
   claim if succeeds { (result is :m) == (quantity.amount < 20) }
@@ -161,7 +162,7 @@ fn Walk.implied_unit(self, quantity: Quantity) -> Unit {
   }
 
   if @unit is some(unit) and 20_000 <= i128(quantity.amount.units) * unit.millimeters < 20_000_000 {
-    return unit
+    if unit is :m or quantity.amount >= 20 { return unit }
   }
 
   fail unclear("say the unit of {quantity.amount.text().without_trailing_zeros()}: m, cm or mm")
