@@ -4,14 +4,6 @@
 - **Whose diameter is it in "reduce to 15 to a tee"?** It's the main's, as in "reduce to 15, then a
   tee", so `back` returns to 15. Likewise "north 2 m, in 15 to a tee" is refused. Rule 7 asks for
   this, though the ticket on tees only spoke of "to a tee" after a run's direction or length.
-- **Which way is left?** It's the left of someone who walks along the pipe. Going up or down doesn't
-  turn them, so "north, up, left" ends by going west.
-- **What if the main isn't carried on after a branch?** The junction is still a tee, and its
-  straight-on outlet is marked open.
-- **When is a run too short?** When its two fittings would overlap, so that the pipe couldn't go to
-  the bottom of both sockets. Fittings that just touch are allowed.
-- **What if the table has nothing for a junction?** The job is refused, and the junction is named.
-  Marking those ends open would give cut lengths that no fitting matches.
 
 ## Rules that must always hold
 1. Every pipe end meets a fitting of its own size, or is marked open.
@@ -27,6 +19,13 @@
 - A bare number, as in "up one", takes the unit of the length before it. The clerk is asked to say the
   unit if the number is under 20 and follows centimeters or millimeters, or if it would give 20 m or
   more, or less than 20 mm.
+- Left is the left of someone who walks along the pipe. Going up or down doesn't turn them, so
+  "north, up, left" ends by going west.
+- If the main isn't carried on after a branch, the junction is still a tee, and its straight-on outlet
+  is marked open.
+- A run is too short when its two fittings would overlap, so that the pipe couldn't go to the bottom
+  of both sockets. Fittings that just touch are allowed.
+- If the table has nothing for a junction, the job is refused, and the junction is named.
 - A junction gets the fewest parts, then the most compact ones, and then the table's earliest row.
   Stock levels and prices play no part.
 - A larger fitting is bushed down if the table has no other, even at every socket.
