@@ -66,6 +66,11 @@ pub fn Words.is_done(self) -> Bool { @at >= @words.size }
 // Past the end of the line, a word is empty.
 pub fn Words.peek(self, ahead: Size = 0) -> Text { @words.get(@at + ahead) else "" }
 
+// So is one before its start. The last word that was read is 1 behind.
+pub fn Words.peek_back(self, behind: Size) -> Str {
+  if @words.get(@at - behind) is some(word) { word } else { "" }
+}
+
 pub fn Words.next(edit self) -> Text {
   word = @peek()
   @at += 1
@@ -80,16 +85,6 @@ pub fn Words.accept(edit self, phrase: Str) -> Bool {
   }
 
   @at += wanted.size
-  true
-}
-
-// Whether these words came just before.
-pub fn Words.follows(self, phrase: Str) -> Bool {
-  wanted = phrase.words().list()
-  for i, word in wanted {
-    if @words.get(@at - wanted.size + i) != word { return false }
-  }
-
   true
 }
 

@@ -66,7 +66,8 @@ pub fn read_line(line: Str) -> List<Term> {
 
 // In "to a hundred mm tee", the "a" is still to come, as part of the number.
 fn is_after_to_a(words: Words) -> Bool {
-  words.follows("to a") or words.follows("to the") or (words.follows("to") and words.peek() == "a")
+  (words.peek_back(2) == "to" and words.peek_back(1) is "a" | "the")
+    or (words.peek_back(1) == "to" and words.peek() == "a")
 }
 
 fn diameter_after(word: Str, edit words: Words) -> Term {
