@@ -20,13 +20,27 @@ pub spec fn takes(joint: Joint, pipe: Int) -> Bool {
   steps_down(joint.socket.diameter, joint.bushes, pipe)
 }
 
+// How far the outer end of a joint's bush is from the center of the fitting. It stands on the
+// bottom of the socket before it.
+spec fn outer_end(joint: Joint, bush: Int) -> Int {
+  require 0 <= bush < joint.bushes.size
+
+  inner = joint.bushes[..bush].sum(other => other.socket.face - other.socket.depth)
+  joint.socket.face - joint.socket.depth + inner + joint.bushes[bush].socket.face
+}
+
 // The socket that the pipe itself meets, measured from the center of the fitting.
 pub fn Joint.mouth(self) -> Socket {
   claim result.diameter
     == if @bushes.size == 0 { @socket.diameter } else { @bushes[@bushes.size - 1].socket.diameter }
   claim result.face - result.depth
     == @socket.face - @socket.depth + @bushes.sum(bush => bush.socket.face - bush.socket.depth)
+
+  // No part stands out past the mouth, and some part reaches it.
   claim result.face >= @socket.face
+  claim every i in 0..@bushes.size { outer_end(self, i) <= result.face }
+  claim result.face == @socket.face
+    or any i in 0..@bushes.size { outer_end(self, i) == result.face }
   claim if @bushes.last() is some(bush) {
     result.depth >= bush.socket.depth
   } else {

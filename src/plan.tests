@@ -1,5 +1,6 @@
+import ./catalog
 import ./space
-import ./samples { Leg, Step, planned }
+import ./samples { Cup, Leg, Step, planned }
 
 fn parts(fitted: Plan) -> List<Text> {
   fitted.junctions.map(each_junction => {
@@ -28,6 +29,28 @@ test "runs in line are joined by a coupling or a reducer" {
 test "a bush counts toward the allowance and toward being too short" {
   expect planned("up 1 m in 28, east 56 mm in 22").pieces[1].cut == :length(16)
   expect planned("up 1 m in 28, east 55 mm in 22").pieces[1].cut == :too_short(56)
+}
+
+type Stack = List<Cup> where it.size <= 5
+
+test "a run is too short just when it can't hold every part at both of its ends" (
+  elbow: Cup,
+  bushes: Stack,
+) {
+  var rows = "code,kind,size,face,depth\nE,elbow,40,{elbow.face},{elbow.depth}\n"
+  for i, bush in bushes {
+    rows.add("B{i},bush,{40 - i}x{39 - i},{bush.face},{bush.depth}\n")
+  }
+
+  (allowance, reach) = samples.measured([elbow] + bushes)
+  spare = each(-1, 0, 1)
+  said = "north 1 m in 40, up {2 * reach + spare} mm in {40 - bushes.size}, east 1 m in 40"
+  cut = make(job.read(said), catalog.read(rows)).pieces[1].cut
+  if spare < 0 {
+    expect cut == :too_short(2 * reach)
+  } else {
+    expect cut == :length(2 * reach + spare - 2 * allowance)
+  }
 }
 
 test "a junction that can't be made is refused" {

@@ -9,6 +9,22 @@ pub const shop_table: [u8] = embed "../examples/fittings.csv"
 pub fn shop() -> Catalog { catalog.read(shop_table.utf8_lossy()) }
 pub fn planned(text: Str) -> Plan { plan.make(job.read(text), shop()) }
 
+// A socket's measurements. There are so few that ties are common, and so are bushes that sink.
+pub type Measure = Int where 1 <= it <= 9
+pub data Cup { depth: Measure, face: Measure } where depth <= face
+
+// Pushes each part home in the one before it. Returns how far from the fitting's center the pipe
+// stops, and how far the parts reach.
+pub fn measured(parts: [Cup]) -> (Int, Int) {
+  var bottom = 0, ends = List<Int>()
+  for part in parts {
+    ends.push(bottom + part.face)
+    bottom += part.face - part.depth
+  }
+
+  (bottom, ends.max() else panic("there's a fitting"))
+}
+
 pub table Bore | diameter: Int {
   small        | 15
   medium       | 22
