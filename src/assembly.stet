@@ -144,7 +144,13 @@ fn chains_down_to(pipe: Mm, bushes: [Bush]) -> Chains {
   chains
 }
 
+// The number of bushes, and their length once they're pushed together. The last one needn't be the
+// one that reaches furthest, since it may sink into the one before.
 fn chain_bulk(chain: [Bush]) -> (Int, Int) {
-  inner = chain.sum(bush => bush.socket.allowance())
-  (chain.size, inner + (chain.last()?.socket.depth else 0))
+  var length = 0
+  for bush in reverse chain {
+    length = max(bush.socket.face, bush.socket.allowance() + length)
+  }
+
+  (chain.size, length)
 }

@@ -1,5 +1,6 @@
+import random
 import ./catalog
-import ./samples { shop }
+import ./samples { Cup, shop }
 
 fn stock_of(rows: Str) -> Catalog { catalog.read("code,kind,size,face,depth\n{rows}") }
 
@@ -44,6 +45,11 @@ test "a short bush doesn't make the fitting any shorter" {
   expect chosen.joints[0].mouth() == Socket { diameter: 15, face: 28, depth: 14 }
 }
 
+test "a bush that sinks into another doesn't hide that one's length" {
+  stock = stock_of("E35,elbow,35,23,7\nA,bush,35x28,41,20\nB,bush,35x28,33,9\nC,bush,28x22,11,5")
+  expect codes(stock, :elbow, [35, 22]) == "E35 B C"
+}
+
 type Bore = Int where 1 <= it <= 4
 
 // Tries every sequence of bushes.
@@ -75,4 +81,83 @@ test "a tee is found whenever one can be made, with the fewest parts" (
 
   chosen = choose(stock_of(rows), :tee, [pipes[0], pipes[1], pipes[2]])
   expect chosen.map(found => found.parts().size) == counts.min()
+}
+
+// Every way of bushing a socket down to a pipe, in the order of the table's rows.
+fn every_chain(socket: Int, pipe: Int, bushes: [Bush]) -> List<List<Bush>> {
+  if socket == pipe { return [[]] }
+  bushes.filter(bush => bush.spigot == socket).flat_map(bush => {
+    every_chain(bush.socket.diameter, pipe, bushes).map(rest => [bush] + rest)
+  })
+}
+
+// Every way of giving each socket one of its chains.
+fn every_set_of_joints(sockets: [Socket], pipes: [Mm], bushes: [Bush]) -> List<List<Joint>> {
+  socket = sockets.first() else return [[]]
+  others = every_set_of_joints(sockets[1..], pipes[1..], bushes)
+  every_chain(socket.diameter, pipes[0], bushes)
+    .flat_map(chain => { others.map(rest => [Joint { socket, bushes: chain }] + rest) })
+}
+
+fn every_assembly(stock: Catalog, shape: Shape, pipes: [Mm]) -> List<Assembly> {
+  var found = List<Assembly>()
+  for fitting in stock.fittings.filter(candidate => candidate.shape == shape) {
+    turned = [fitting.sockets[1], fitting.sockets[0]] + fitting.sockets[2..]
+    for sockets in [fitting.sockets, turned] {
+      for joints in every_set_of_joints(sockets, pipes, stock.bushes) {
+        found.push(Assembly { fitting, joints })
+      }
+    }
+  }
+
+  found
+}
+
+// The number of bushes, and how far the parts reach from the center, over all of the outlets.
+fn size_of(built: Assembly) -> (Int, Int) {
+  var count = 0, reach = 0
+  for joint in built.joints {
+    sockets = [joint.socket] + joint.bushes.map(bush => bush.socket)
+    count += joint.bushes.size
+    reach += samples.measured(sockets.map(own => Cup { depth: own.depth, face: own.face })).1
+  }
+
+  (count, reach)
+}
+
+fn drawn_socket(edit rng: random.Rng, diameter: Mm) -> Socket {
+  face = 1 + rng.below(9)
+  Socket { diameter, face, depth: 1 + rng.below(face) }
+}
+
+// Most bushes go down by one size, so that there are long chains, and several to choose from.
+fn drawn_stock(edit rng: random.Rng) -> Catalog {
+  var stock = Catalog {}
+  for i in 0..rng.below(7) {
+    shape = Shape.all[rng.below(3)]
+    var sockets = List<Socket>()
+    for _ in 0..shape.outlets { sockets.push(drawn_socket(edit rng, 2 + rng.below(3))) }
+    stock.fittings.push(Fitting { part: Part { code: "F{i}", description: "" }, shape, sockets })
+  }
+
+  for i in 0..rng.below(10) {
+    spigot = 2 + rng.below(3)
+    socket =
+      drawn_socket(edit rng, spigot - 1 - if spigot > 2 and rng.below(6) == 0 { 1 } else { 0 })
+    stock.bushes.push(Bush { part: Part { code: "B{i}", description: "" }, spigot, socket })
+  }
+
+  stock
+}
+
+test "no assembly has fewer parts than the chosen one, or as few and is more compact" (seed: u64) {
+  var rng = random.new(seed)
+  for _ in 0..50 {
+    stock = drawn_stock(edit rng)
+    shape = Shape.all[rng.below(3)]
+    var pipes = List<Mm>()
+    for _ in 0..shape.outlets { pipes.push(1 + rng.below(3)) }
+    expect choose(stock, shape, pipes).map(chosen => size_of(chosen))
+      == every_assembly(stock, shape, pipes).map(other => size_of(other)).min()
+  }
 }

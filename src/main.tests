@@ -206,6 +206,37 @@ test "a branch that has only a size and a direction is refused" with scenarios {
   })
 }
 
+test "a run isn't flagged for the sake of a bulkier bush" with scenarios {
+  with_tool(() => {
+    write_file(
+      "bushes",
+      """
+        code,kind,size,face,depth
+        E35,elbow,35,23,7
+        A,bush,35x28,41,20
+        B,bush,35x28,33,9
+        C,bush,28x22,11,5
+        """,
+    )
+    expect run_command("-f bushes --lists", input: "north 1 m in 35, up 55 mm in 22") == printed("""
+      Pipe run sketch
+
+      Cut list (mm)
+      Run  Dia  Way    Stated  From            Enters  Allow  To      Enters  Allow  Cut
+        1   35  north    1000  open                 -      0  A: E35       7     16  984
+        2   22  up         55  A: E35 + B + C       5     46  open         -      0    9
+
+      Picking list
+      Quantity  Code  Description
+             1  B     bush 35x28
+             1  C     bush 28x22
+             1  E35   elbow 35
+          9 mm  pipe  22 mm pipe, in 1 piece
+        984 mm  pipe  35 mm pipe, in 1 piece
+      """)
+  })
+}
+
 test "a small bare number after centimeters is refused" with scenarios {
   with_tool(() => {
     expect lists_for("22 mm pipe, north 2 m, up 30 cm, east 3")
