@@ -28,7 +28,10 @@
 - If the table has nothing for a junction, the job is refused, and the junction is named.
 - A junction gets the fewest parts, then the most compact ones, and then the table's earliest row.
   Stock levels and prices play no part.
-- The most compact parts reach least far from the fitting's center, added up over its outlets.
+- The most compact parts reach least far from the fitting's center, added up over its outlets. So
+  bushes that are hidden inside another part tie, however long they are.
+- In a tie, the fitting's row counts first, and it's only turned around if that's better. Then each
+  outlet takes the earliest bushes, from the fitting outward.
 - A larger fitting is bushed down if the table has no other, even at every socket.
 - Two runs in line stay two pieces, joined by a coupling or a reducer.
 - A bush is taken to go to the bottom of its socket.

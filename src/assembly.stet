@@ -81,7 +81,14 @@ pub fn choose(stock: Catalog, shape: Shape, pipes: [Mm]) -> Assembly? {
     }
   }
 
-  best
+  Assembly { fitting, joints } = try best
+  Assembly {
+    fitting,
+    joints: List.filled_by(
+      joints.size,
+      i => with_earliest_bushes(joints[i], chains[i], stock.bushes),
+    ),
+  }
 }
 
 // The assembly uses each socket of its fitting once, with a tee's branch as the branch, and takes
@@ -119,6 +126,25 @@ fn assemble(fitting: Fitting, is_turned: Bool, chains: [Chains]) -> Assembly? {
   }
 
   Assembly { fitting, joints }
+}
+
+// A longer bush is just as compact if it's hidden inside another part, so the shortest chain may
+// tie with earlier rows of the table. This swaps those in, from the fitting outward.
+fn with_earliest_bushes(joint: Joint, chains: Chains, bushes: [Bush]) -> Joint {
+  var earliest = joint
+  for at in 0..joint.bushes.size {
+    for bush in bushes {
+      if bush.spigot != earliest.bushes[at].spigot { continue }
+      rest = chains.get(bush.socket.diameter) else continue
+      other = Joint { socket: joint.socket, bushes: earliest.bushes[..at] + [bush] + rest }
+      if other.bushes.size == joint.bushes.size and other.mouth().face == joint.mouth().face {
+        earliest = other
+        break
+      }
+    }
+  }
+
+  earliest
 }
 
 fn chains_down_to(pipe: Mm, bushes: [Bush]) -> Chains {

@@ -50,6 +50,13 @@ test "a bush that sinks into another doesn't hide that one's length" {
   expect codes(stock, :elbow, [35, 22]) == "E35 B C"
 }
 
+test "bushes that are hidden inside another part are equally compact, so the first wins" {
+  in_fitting = stock_of("E,elbow,22,28,16\nA,bush,22x15,14,10\nB,bush,22x15,12,10")
+  expect codes(in_fitting, :elbow, [22, 15]) == "E A"
+  in_bush = stock_of("E,elbow,28,35,19\nA,bush,28x22,40,16\nB,bush,22x15,14,10\nC,bush,22x15,12,10")
+  expect codes(in_bush, :elbow, [28, 15]) == "E A B"
+}
+
 type Bore = Int where 1 <= it <= 4
 
 // Tries every sequence of bushes.
@@ -150,14 +157,17 @@ fn drawn_stock(edit rng: random.Rng) -> Catalog {
   stock
 }
 
-test "no assembly has fewer parts than the chosen one, or as few and is more compact" (seed: u64) {
+test "the choice has the fewest parts, then the most compact, and then the earliest rows" (
+  seed: u64,
+) {
   var rng = random.new(seed)
   for _ in 0..50 {
     stock = drawn_stock(edit rng)
     shape = Shape.all[rng.below(3)]
     var pipes = List<Mm>()
     for _ in 0..shape.outlets { pipes.push(1 + rng.below(3)) }
-    expect choose(stock, shape, pipes).map(chosen => size_of(chosen))
-      == every_assembly(stock, shape, pipes).map(other => size_of(other)).min()
+    possible = every_assembly(stock, shape, pipes)
+    least = possible.map(other => size_of(other)).min()
+    expect choose(stock, shape, pipes) == possible.first_where(other => size_of(other) == least)
   }
 }
