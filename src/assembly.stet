@@ -2,6 +2,8 @@
 import ./catalog { Bush, Catalog, Fitting, Part, Shape }
 import ./cutting { Mm, Socket }
 
+part proofs/assembly
+
 // A socket of a fitting, and the bushes that go into it, from the fitting outward.
 pub data Joint { socket: Socket, bushes: List<Bush> }
 
@@ -29,26 +31,40 @@ spec fn outer_end(joint: Joint, bush: Int) -> Int {
   joint.socket.face - joint.socket.depth + inner + joint.bushes[bush].socket.face
 }
 
+// The length of some bushes once they're pushed together.
+spec fn stacked(bushes: [Bush]) -> Int {
+  first = bushes.first() else return 0
+  max(first.socket.face, first.socket.face - first.socket.depth + stacked(bushes[1..]))
+}
+
+// How far a joint reaches from the center of its fitting.
+spec fn reach(joint: Joint) -> Int {
+  max(joint.socket.face, joint.socket.face - joint.socket.depth + stacked(joint.bushes))
+}
+
 // The socket that the pipe itself meets, measured from the center of the fitting.
 pub fn Joint.mouth(self) -> Socket {
   claim result.diameter
     == if @bushes.size == 0 { @socket.diameter } else { @bushes[@bushes.size - 1].socket.diameter }
   claim result.face - result.depth
     == @socket.face - @socket.depth + @bushes.sum(bush => bush.socket.face - bush.socket.depth)
-
-  // No part stands out past the mouth, and some part reaches it.
-  claim result.face >= @socket.face
-  claim every i in 0..@bushes.size { outer_end(self, i) <= result.face }
-  claim result.face == @socket.face
-    or any i in 0..@bushes.size { outer_end(self, i) == result.face }
+  claim result.face == reach(self)
   claim if @bushes.last() is some(bush) {
     result.depth >= bush.socket.depth
   } else {
     result == @socket
   }
 
+  // No part stands out past the mouth, and some part reaches it.
+  claim result.face >= @socket.face
+  claim every i in 0..@bushes.size { outer_end(self, i) <= result.face }
+  claim result.face == @socket.face
+    or any i in 0..@bushes.size { outer_end(self, i) == result.face }
+
   var mouth = @socket
-  for bush in @bushes {
+  for at, bush in @bushes {
+    invariant reach(self) == max(mouth.face, mouth.face - mouth.depth + stacked(@bushes[at..]))
+
     bottom = mouth.allowance() + bush.socket.allowance()
 
     // A short bush sinks below the mouth of the socket that it's in.
@@ -70,25 +86,54 @@ pub fn choose(stock: Catalog, shape: Shape, pipes: [Mm]) -> Assembly? {
   claim if result is some(chosen) { suits(chosen, shape, pipes) }
   claim if result is some(chosen) { is_stocked(chosen, stock) }
 
-  chains = pipes.map(pipe => chains_down_to(pipe, stock.bushes))
-  var best: Assembly? = none
-  for fitting in stock.fittings {
-    if fitting.shape != shape { continue }
-    for is_turned in [false, true] {
-      candidate = assemble(fitting, is_turned, chains) else continue
-      if best is some(rival) and rival.bulk() <= candidate.bulk() { continue }
-      best = candidate
-    }
+  // If the table allows any assembly, then one is found, and it's at least as good.
+  claim every other: Assembly {
+    if suits(other, shape, pipes) and is_stocked(other, stock) { beats(result, other) }
   }
 
-  Assembly { fitting, joints } = try best
-  Assembly {
-    fitting,
-    joints: List.filled_by(
-      joints.size,
-      i => with_earliest_bushes(joints[i], chains[i], stock.bushes),
-    ),
+  chains = pipes.map(pipe => chains_down_to(pipe, stock.bushes))
+  prove every other: Assembly {
+    if suits(other, shape, pipes) and is_stocked(other, stock) {
+      is_rival(other, stock.fittings, shape, chains)
+    }
+  } by {
+    any_is_a_rival(other, stock, shape, pipes, chains)
   }
+
+  best = try most_compact(stock.fittings, shape, chains)
+  spec found = best
+  proof made_suits(found, stock, shape, pipes, chains)
+  joints =
+    List.filled_by(pipes.size, i => with_earliest_bushes(best.joints[i], chains[i], stock.bushes))
+  chosen = Assembly { fitting: best.fitting, joints }
+  proof replacing_keeps(chosen, found, stock, shape, pipes, chains)
+  chosen
+}
+
+fn most_compact(fittings: [Fitting], shape: Shape, chains: [Chains]) -> Assembly? {
+  require chains.size == shape.outlets
+  claim if result is some(best) { is_made_of(best, fittings, shape, chains) }
+  claim beats_rivals(result, fittings, shape, chains)
+
+  var best: Assembly? = none
+  for fitting in fittings {
+    if fitting.shape != shape { continue }
+    best = better(best, assemble(fitting, false, chains))
+    best = better(best, assemble(fitting, true, chains))
+  }
+
+  best
+}
+
+// A tie goes to the first.
+fn better(take first: Assembly?, take second: Assembly?) -> Assembly? {
+  claim result == first or result == second
+  claim every other: Assembly {
+    if beats(first, other) or beats(second, other) { beats(result, other) }
+  }
+
+  candidate = second else return first
+  if first is some(rival) and rival.bulk() <= candidate.bulk() { first } else { candidate }
 }
 
 // The assembly uses each socket of its fitting once, with a tee's branch as the branch, and takes
@@ -110,7 +155,19 @@ pub spec fn is_stocked(chosen: Assembly, stock: Catalog) -> Bool {
   }
 }
 
+spec fn bush_count(built: Assembly) -> Int { built.joints.sum(joint => joint.bushes.size) }
+spec fn total_reach(built: Assembly) -> Int { built.joints.sum(joint => reach(joint)) }
+
+// One was found, and it has fewer parts than the other, or as many and is at least as compact.
+pub spec fn beats(found: Assembly?, other: Assembly) -> Bool {
+  own = found else return false
+  bush_count(own) < bush_count(other)
+    or (bush_count(own) == bush_count(other) and total_reach(own) <= total_reach(other))
+}
+
 fn Assembly.bulk(self) -> (Int, Int) {
+  claim result.0 == bush_count(self) and result.1 == total_reach(self)
+
   (@joints.sum(joint => joint.bushes.size), @joints.sum(joint => joint.mouth().face))
 }
 
@@ -119,6 +176,19 @@ type Chains = Map<Mm, List<Bush>>
 
 // Any fitting can be turned around, which swaps its first two sockets.
 fn assemble(fitting: Fitting, is_turned: Bool, chains: [Chains]) -> Assembly? {
+  require chains.size == fitting.sockets.size
+  claim if result is some(built) {
+    built.fitting == fitting and is_set(built, is_turned) and has_chains(built, chains)
+  }
+
+  claim every other: Assembly {
+    if other.fitting == fitting and is_set(other, is_turned) and is_matched(other, chains) {
+      beats(result, other)
+    }
+  } by {
+    if result is some(built) { joint_by_joint(built, other, chains) }
+  }
+
   var sockets = fitting.sockets, joints = List<Joint>()
   if is_turned { sockets.swap(0, 1) }
   for i, socket in sockets {
@@ -131,6 +201,8 @@ fn assemble(fitting: Fitting, is_turned: Bool, chains: [Chains]) -> Assembly? {
 // A longer bush is just as compact if it's hidden inside another part, so the shortest chain may
 // tie with earlier rows of the table. This swaps those in, from the fitting outward.
 fn with_earliest_bushes(joint: Joint, chains: Chains, bushes: [Bush]) -> Joint {
+  claim can_replace(result, joint, chains, bushes)
+
   var earliest = joint
   for at in 0..joint.bushes.size {
     for bush in bushes {
@@ -138,6 +210,7 @@ fn with_earliest_bushes(joint: Joint, chains: Chains, bushes: [Bush]) -> Joint {
       rest = chains.get(bush.socket.diameter) else continue
       other = Joint { socket: joint.socket, bushes: earliest.bushes[..at] + [bush] + rest }
       if other.bushes.size == joint.bushes.size and other.mouth().face == joint.mouth().face {
+        proof swap_replaces(joint, earliest, other, at, bush, chains, bushes)
         earliest = other
         break
       }
@@ -153,18 +226,32 @@ fn chains_down_to(pipe: Mm, bushes: [Bush]) -> Chains {
     every bush in chain { bushes.has(bush) }
   }
 
+  claim result.has(pipe) and result[pipe].size == 0
+  claim every bush in bushes { is_no_help(bush, result) }
+
   var chains = Chains()
   chains[pipe] = []
 
   // Going up by size means that the best chain below a bush is known before the bush is tried.
-  for bush in bushes.sorted_by(each_bush => each_bush.spigot) {
+  rising = bushes.sorted_by(each_bush => each_bush.spigot)
+  for at, bush in rising {
+    invariant every done in rising[..at] { is_no_help(done, chains) }
+
     rest = chains.get(bush.socket.diameter) else continue
     chain = [bush] + rest
     if chains.get(bush.spigot) is some(rival) and chain_bulk(rival) <= chain_bulk(chain) {
       continue
     }
 
+    spec before = chains
     chains[bush.spigot] = chain
+    prove is_no_help(bush, chains)
+    prove every done in rising[..at] { is_no_help(done, chains) } by {
+      prove done.socket.diameter < done.spigot <= bush.spigot
+      prove is_no_help(done, before)
+      prove chains.get(done.socket.diameter) == before.get(done.socket.diameter)
+      cases done.spigot == bush.spigot
+    }
   }
 
   chains
@@ -173,6 +260,8 @@ fn chains_down_to(pipe: Mm, bushes: [Bush]) -> Chains {
 // The number of bushes, and their length once they're pushed together. The last one needn't be the
 // one that reaches furthest, since it may sink into the one before.
 fn chain_bulk(chain: [Bush]) -> (Int, Int) {
+  claim result.0 == chain.size and result.1 == stacked(chain)
+
   var length = 0
   for bush in reverse chain {
     length = max(bush.socket.face, bush.socket.allowance() + length)
