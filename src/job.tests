@@ -1,3 +1,5 @@
+import random
+
 // Each run as "node direction length/diameter", with a + for a branch.
 fn understood(text: Str) -> Text {
   job = read(text) catch e { return "{e.line}: {e.message}" }
@@ -87,6 +89,83 @@ test "runs are read back as they were said" (
     })
     .join(each(", ", " then ", "\n", ". "))
   expect read(text).runs.map(run => (run.direction, run.length, run.diameter)) == said
+}
+
+// Someone who walks a job as they say it. `turns` counts their quarter turns clockwise from north.
+data Walker { node: Size = 0, arrived: Direction? = none, turns: Int? = none, diameter: Mm }
+
+// The phrases of a job, and the runs that they mean. It's lost if one is said with nothing to go
+// by.
+data Script { phrases: List<Text>, runs: List<Run> = [], is_lost: Bool = false }
+
+const compass: List<Direction> = [:north, :east, :south, :west]
+
+fn any_of(edit rng: random.Rng, wordings: [Str]) -> Text { wordings[rng.below(wordings.size)] }
+
+// The words for a direction, and what they mean to this walker.
+fn drawn_way(edit rng: random.Rng, walker: Walker) -> (Text, Direction?) {
+  named = Direction.all[rng.below(6)]
+  match rng.below(6) {
+    0 => (
+      any_of(edit rng, ["left", "to the left"]),
+      walker.turns.map(turns => compass[(turns + 3) % 4]),
+    )
+    1 => (
+      any_of(edit rng, ["right", "turn right"]),
+      walker.turns.map(turns => compass[(turns + 1) % 4]),
+    )
+    2 => (any_of(edit rng, ["straight on", "straight ahead", "straight"]), walker.arrived)
+    else => ("{any_of(edit rng, ["", "straight "])}{named.name}", named)
+  }
+}
+
+// Returns the walker at the far end of the run.
+fn Script.say_run(edit self, edit rng: random.Rng, walker: Walker, is_branch: Bool) -> Walker {
+  (way, meant) = drawn_way(edit rng, walker)
+  if meant is none { @is_lost = true }
+  direction = meant else :up
+  length = rng.between(1, 999)
+  is_sized = rng.chance(0.3)
+  diameter = if is_sized { rng.between(10, 99) } else { walker.diameter }
+  tee = if is_branch { any_of(edit rng, ["branch ", "a tee, ", "to a tee "]) } else { "" }
+  @phrases.push("{tee}{way} {length} mm{if is_sized { " in {diameter}" } else { "" }}")
+  @runs.push(Run { from: walker.node, direction, length, diameter, is_branch })
+  turns = compass.find(direction) else walker.turns
+  Walker { node: @runs.size, arrived: direction, turns, diameter }
+}
+
+// A branch is said by a call of its own, so there's no list of tees to get wrong. The walker simply
+// waits at the tee until that call returns.
+fn Script.say_pipe(edit self, edit rng: random.Rng, start: Walker, depth: Int) {
+  var walker = @say_run(edit rng, start, depth > 0)
+  for _ in 0..rng.below(6 - depth) {
+    if rng.chance(0.2) {
+      walker.diameter = rng.between(10, 99)
+      @phrases.push("reduce to {walker.diameter}")
+    }
+
+    if rng.chance(0.4) {
+      @say_pipe(edit rng, walker, depth + 1)
+      @phrases.push(any_of(edit rng, ["back", "back to the tee", "back on the main"]))
+    } else {
+      walker = @say_run(edit rng, walker, false)
+    }
+  }
+}
+
+test "left, right, straight on and back are read as a walker means them, at any depth" (seed: u64) {
+  var rng = random.new(seed)
+  for _ in 0..4 {
+    var script = Script { phrases: ["22 mm pipe"] }
+    script.say_pipe(edit rng, Walker { diameter: 22 }, 0)
+    text = script.phrases.join(any_of(edit rng, [", ", " then ", " and ", ". "]))
+    if script.is_lost {
+      expect understood(text).starts_with("1: the pipe isn't facing any way yet")
+    } else {
+      expect read(text).runs == script.runs
+      expect understood("{text}, back") == "1: there's no tee to go back to"
+    }
+  }
 }
 
 // Every way of putting up to three small words or breaks between two others.
