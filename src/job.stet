@@ -170,6 +170,11 @@ fn Walk.implied_unit(self, quantity: Quantity) -> Unit {
 
 // Acts on the phrase if it's complete, and otherwise leaves it to be added to.
 fn Walk.end_phrase(edit self) {
+  // "Back" returns to the last tee that's still open, just as it was left, and adds no run.
+  claim if succeeds and (old @phrase).is_back {
+    old @tees == @tees + [@place] and @runs == old @runs
+  }
+
   phrase = @phrase
   if phrase.is_back {
     if phrase != (Phrase { is_back: true }) {
@@ -196,6 +201,29 @@ fn Walk.end_phrase(edit self) {
 }
 
 fn Walk.add_run(edit self, way: Way, length: Mm) {
+  claim if succeeds {
+    @runs.last() is some(run)
+      and @runs == old @runs + [run]
+      and run.from == (old @place).node
+      and means(way, run.direction, old self)
+      and run.length == length
+      and run.diameter == ((old @phrase).diameter else (old @place).diameter)
+      and run.is_branch == (old @phrase).is_branch
+  }
+
+  // The walker moves to the run's far end. Going up or down doesn't turn them.
+  claim if succeeds and @runs.last() is some(run) {
+    @place.node == @runs.size
+      and @place.diameter == run.diameter
+      and @place.facing
+        == if run.direction.z == 0 { some(run.direction) } else { (old @place).facing }
+  }
+
+  // A branch keeps the place that it left, with the main's diameter and facing.
+  claim if succeeds {
+    @tees == if (old @phrase).is_branch { old @tees + [old @place] } else { old @tees }
+  }
+
   direction = @direction(way)
   diameter = @phrase.diameter
     else @place.diameter
@@ -220,7 +248,23 @@ fn Walk.add_run(edit self, way: Way, length: Mm) {
   @is_diameter_unused = false
 }
 
+// Whether that's where this way leads, from where the walk has got to.
+spec fn means(way: Way, direction: Direction, walk: Walk) -> Bool {
+  match way {
+    :toward(named) => direction == named
+    :left => walk.place.facing is some(facing) and space.is_left_of(direction, facing)
+    :right => walk.place.facing is some(facing) and space.is_left_of(facing, direction)
+    :straight =>
+      walk.runs.get(walk.place.node - 1) is some(arriving) and direction == arriving.direction
+  }
+}
+
 fn Walk.direction(self, way: Way) -> Direction {
+  claim if succeeds { means(way, result, self) }
+  claim if fails {
+    every direction: Direction { not means(way, direction, self) }
+  }
+
   left = @place.facing.map(facing => facing.left() else panic("nobody faces up or down"))
   relative = match way {
     :toward(direction) => return direction

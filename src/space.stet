@@ -22,8 +22,17 @@ pub fn Direction.opposite(self) -> Direction {
   }
 }
 
+// Both are level, and the first is a quarter turn counterclockwise from the second, seen from
+// above.
+pub spec fn is_left_of(turned: Direction, facing: Direction) -> Bool {
+  turned.z == 0 and turned.x == -facing.y and turned.y == facing.x
+}
+
 // Someone who faces up or down has no left.
 pub fn Direction.left(self) -> Direction? {
+  claim (result is none) == (@z != 0)
+  claim if result is some(turned) { is_left_of(turned, self) }
+
   match self {
     :north => :west
     :east => :north
