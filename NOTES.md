@@ -43,6 +43,8 @@
   So is a comma between digits.
 - A length is never rounded: a fraction of a millimeter is refused. So is any measurement over
   1,000 km, which keeps the sums from overflowing.
+- Two runs collide if they share no junction, and their center lines come closer than their radii add
+  up to. So a pipe's end counts as rounded, and the bodies of fittings aren't counted.
 - A run that collides keeps its cut length, and its flag names the first earlier run that it hits.
 - The picking list's pipe is the sum of the cut lengths, with nothing added for the saw or for waste.
   It leaves out runs that are too short, and says so.
