@@ -19,8 +19,19 @@ pub data Job { title: Text, runs: List<Run> }
 
 pub data JobError { line: Int, message: Text }
 
+spec fn spans(run: Run, start: Point, end: Point) -> Bool {
+  end[0] - start[0] == run.direction.x * run.length
+    and end[1] - start[1] == run.direction.y * run.length
+    and end[2] - start[2] == run.direction.z * run.length
+}
+
 // Where each node is, in millimeters from the start.
 pub fn positions(runs: [Run]) -> List<Point> {
+  claim result.size == runs.size + 1 and result[0] == [0, 0, 0]
+  claim every i, run in runs {
+    run.from <= i and spans(run, result[run.from], result[i + 1])
+  }
+
   var nodes: List<Point> = [[0, 0, 0]]
   for run in runs {
     nodes.push(space.moved(nodes[run.from], run.direction, run.length))
