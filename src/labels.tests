@@ -1,4 +1,4 @@
-import ./samples { Leg, Step, planned }
+import ./samples { Leg, Pipework, Step, planned }
 
 const kitchen: [u8] = embed "../examples/kitchen.txt"
 
@@ -30,6 +30,22 @@ test "every run has its stated length, and every loose end is marked" (
   expect texts(labels, "measure").map(words => "{words.words().get(1) else ""}")
     == lengths.map(length => "{length}")
   expect texts(labels, "end").size == 2 + steps.count(step => step.branch is not none)
+}
+
+test "among nested branches, every run and every opening has its own note" (seed: u64) {
+  work = Pipework(seed)
+  fitted = work.planned()
+  labels = place(fitted, view.make(work.runs, none))
+  expect texts(labels, "end").sorted()
+    == work.openings.map(opening => "OPEN Ø{opening.diameter}").sorted()
+  expect texts(labels, "measure") == List.filled_by(work.runs.size, i => {
+    run = work.runs[i]
+    if fitted.pieces[i].cut is :too_short(_) {
+      "({i + 1}) {run.length} TOO SHORT"
+    } else {
+      "({i + 1}) {run.length} Ø{run.diameter}"
+    }
+  })
 }
 
 test "no text covers other text or a fitting in the example" {

@@ -1,4 +1,5 @@
-import ./samples { Leg, Step, planned }
+import ./assembly
+import ./samples { Leg, Pipework, Step, planned }
 
 test "the lists show each allowance, and give a short run no length" {
   expect as_text(planned("job: Shed\nnorth 1 m in 28, up 100 mm in 22, east 50, down 300")) == """
@@ -63,6 +64,24 @@ test "the picking list has what the cut list names" (first: Leg, steps: List<Ste
   })
 
   expect picked == wanted
+}
+
+// A bush in a tee's spare outlet is next to no pipe, so the cut list doesn't name it.
+test "the picking list has every junction's parts, even in a spare outlet" (seed: u64) {
+  work = Pipework(seed)
+  var wanted = Map<Text, Int>()
+  for junction in work.wanted {
+    chosen =
+      assembly.choose(samples.shop(), junction.shape, junction.pipes) else panic("it's in stock")
+    wanted.increment(chosen.fitting.part.code)
+    for joint in chosen.joints {
+      for bush in joint.bushes { wanted.increment(bush.part.code) }
+    }
+  }
+
+  picked = picking_list(work.planned()).rows.filter(row => row.cells[1] != "pipe")
+  expect picked.map(row => (row.cells[1], number(row.cells[0])))
+    == wanted.keys().sorted().map(code => (code, wanted[code]))
 }
 
 test "a collision is flagged, though its pipes can still be cut" {

@@ -1,6 +1,6 @@
 import ./catalog
 import ./space
-import ./samples { Cup, Leg, Step, planned }
+import ./samples { Cup, Leg, Pipework, Step, planned }
 
 fn parts(fitted: Plan) -> List<Text> {
   fitted.junctions.map(each_junction => {
@@ -56,6 +56,8 @@ test "a run is too short just when it can't hold every part at both of its ends"
 test "a junction that can't be made is refused" {
   expect refused("up 1 m in 35\neast 1")
     == "2: at the end of run 1, the table has no elbow for 35 x 35 mm, even with bushes"
+  expect refused("up 1 m in 35, up 1 in 22")
+    == "1: at the end of run 1, the table has no coupling or reducer for 35 x 22 mm, even with bushes"
   expect refused("up 1 m in 15, down 2")
     == "1: at the end of run 1, two pipes would lie in the same place"
   expect refused("up 1 m in 15\nbranch east 1\nback\nnorth 1")
@@ -99,4 +101,15 @@ test "the tees are at the junctions where they were said to be" (first: Leg, ste
   wording = each("\nbranch", ", then a tee,", " to a tee, then", " to the branch")
   fitted = planned(samples.job_text(first, steps).replace("\nbranch", wording))
   expect fitted.junctions.filter(found => found.arms.size == 3).map(tee => tee.node) == said
+}
+
+test "every junction among nested branches gets a fitting of its shape and sizes" (seed: u64) {
+  work = Pipework(seed)
+  made = work.planned().junctions.map(found => samples.Wanted {
+    node: found.node,
+    shape: found.assembly.fitting.shape,
+    pipes: found.assembly.joints.map(joint => joint.mouth().diameter),
+  })
+
+  expect made == work.wanted.sorted_by(wanted => wanted.node)
 }

@@ -1,6 +1,8 @@
 // What the tests of several modules share.
-import ./catalog { Catalog }
-import ./job
+import random
+import ./catalog { Catalog, Shape }
+import ./cutting { Mm }
+import ./job { Job, Run }
 import ./plan { Plan }
 import ./space { Direction }
 
@@ -60,4 +62,71 @@ pub fn job_text(first: Leg, steps: [Step]) -> Text {
   }
 
   text
+}
+
+// An opening that nothing is joined to. `direction` points away from the pipework.
+pub data Opening { node: Size, direction: Direction, diameter: Mm, is_spare: Bool = false }
+
+// The fitting that belongs at a node, with its diameters in the order of its sockets.
+pub data Wanted { node: Size, shape: Shape, pipes: List<Mm> }
+
+// A job with branches off branches, and every form of junction, and what should be made of it.
+pub data Pipework { runs: List<Run> = [], wanted: List<Wanted> = [], openings: List<Opening> = [] }
+
+pub fn Pipework.new(seed: u64) -> Pipework {
+  var rng = random.new(seed), work = Pipework {}
+  direction = Direction.all[rng.below(6)]
+  diameter = work.lay(edit rng, 0, direction, false, 0)
+  work.openings.push(Opening { node: 0, direction: direction.opposite(), diameter })
+  work
+}
+
+pub fn Pipework.planned(self) -> Plan { plan.make(Job { title: "Drawn", runs: @runs }, shop()) }
+
+// Lays a run and all that comes after it. Returns the run's diameter.
+fn Pipework.lay(
+  edit self,
+  edit rng: random.Rng,
+  from: Size,
+  ahead: Direction,
+  is_branch: Bool,
+  depth: Int,
+) -> Mm {
+  own = Bore.all[rng.below(3)].diameter
+  @runs.push(Run { from, direction: ahead, length: rng.between(1, 300), diameter: own, is_branch })
+  node = @runs.size
+  if rng.below(5) < depth {
+    @openings.push(Opening { node, direction: ahead, diameter: own })
+    return own
+  }
+
+  side = Direction.all.filter(other => other != ahead and other != ahead.opposite())[rng.below(4)]
+  next = depth + 1
+  match rng.below(6) {
+    0 => @want(node, :straight, [own, @lay(edit rng, node, ahead, false, next)])
+    1 => @want(node, :elbow, [own, @lay(edit rng, node, side, false, next)])
+    2 => {  // The main goes on after the branch.
+      branch = @lay(edit rng, node, side, true, next)
+      @want(node, :tee, [own, @lay(edit rng, node, ahead, false, next), branch])
+    }
+    3 => {  // The main isn't carried on.
+      @want(node, :tee, [own, own, @lay(edit rng, node, side, true, next)])
+      @openings.push(Opening { node, direction: ahead, diameter: own, is_spare: true })
+    }
+    4 => {  // What's called the branch goes straight on, and the main turns.
+      through = @lay(edit rng, node, ahead, true, next)
+      @want(node, :tee, [own, through, @lay(edit rng, node, side, false, next)])
+    }
+    else => {  // The run arrives by the tee's side, and pipes leave to the left and the right.
+      first = @lay(edit rng, node, side, true, next)
+      second = @lay(edit rng, node, side.opposite(), rng.chance(0.5), next)
+      @want(node, :tee, [first, second, own])
+    }
+  }
+
+  own
+}
+
+fn Pipework.want(edit self, node: Size, shape: Shape, take pipes: List<Mm>) {
+  @wanted.push(Wanted { node, shape, pipes })
 }
