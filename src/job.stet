@@ -14,8 +14,9 @@ pub data Run {
   line: Int = 1,
 }
 
+// Every run but the first starts at the end of an earlier one.
 pub data Job { title: Text, runs: List<Run> }
-  where runs.size > 0 and every i, run in runs { run.from <= i }
+  where runs.size > 0 and every i, run in runs { min(i, 1) <= run.from <= i }
 
 pub data JobError { line: Int, message: Text }
 

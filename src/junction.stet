@@ -22,7 +22,7 @@ spec fn cosine(a: Arm, b: Arm) -> Int {
   a.direction.x * b.direction.x + a.direction.y * b.direction.y + a.direction.z * b.direction.z
 }
 
-spec fn has_shape(arms: [Arm], shape: Shape) -> Bool {
+pub spec fn has_shape(arms: [Arm], shape: Shape) -> Bool {
   match shape {
     :straight => arms.size == 2 and cosine(arms[0], arms[1]) == -1
     :elbow => arms.size == 2 and cosine(arms[0], arms[1]) == 0
@@ -30,12 +30,25 @@ spec fn has_shape(arms: [Arm], shape: Shape) -> Bool {
   }
 }
 
+// There are two or three arms, no two go the same way, and of three, two are in line.
+spec fn can_be_fitted(arms: [Arm]) -> Bool {
+  if arms.size == 2 { return cosine(arms[0], arms[1]) < 1 }
+  if arms.size != 3 { return false }
+  cosines = [cosine(arms[0], arms[1]), cosine(arms[0], arms[2]), cosine(arms[1], arms[2])]
+  cosines.has(-1) and not cosines.has(1)
+}
+
 // Returns the shape, and the arms in the order of a Fitting's sockets.
 pub fn arrange(arms: [Arm]) -> (Shape, List<Arm>) {
   require arms.size >= 2
+  claim succeeds == can_be_fitted(arms)
   claim if succeeds { has_shape(result.1, result.0) }
   claim if succeeds {
     result.1.size == arms.size and every arm in arms { result.1.has(arm) }
+  }
+
+  claim if succeeds {
+    every arm in result.1 { arms.has(arm) }
   }
 
   if arms.size > 3 { fail Misfit.crowded }
