@@ -9,7 +9,18 @@ import ./plan { Meeting, Piece, Plan }
 pub data Row { cells: List<Text>, is_flagged: Bool = false }
 pub data Table { title: Text, columns: List<(Text, Align)>, rows: List<Row> }
 
+// The row ends with the piece's cut length, or else is flagged and says that it's too short.
+spec fn shows_cut(row: Row, cut: Cut) -> Bool {
+  match cut {
+    :length(pipe) => not row.is_flagged and row.cells.last() is some(cell) and cell == "{pipe}"
+    :too_short(_) => row.is_flagged and row.cells.last() is some(cell) and cell == "TOO SHORT"
+  }
+}
+
 pub fn cut_list(fitted: Plan) -> Table {
+  claim result.rows.size == fitted.pieces.size
+  claim every i, piece in fitted.pieces { shows_cut(result.rows[i], piece.cut) }
+
   var rows = List<Row>()
   for i, piece in fitted.pieces {
     run = piece.run
@@ -95,6 +106,9 @@ fn pipe_row(diameter: Mm, pieces: [Piece]) -> Row {
 
 // What the clerk has to take up with the customer.
 pub fn flags(fitted: Plan) -> List<Text> {
+  claim result.size
+    == fitted.pieces.count(piece => piece.cut is :too_short(_)) + clash.find(fitted.runs()).size
+
   var found = List<Text>()
   for i, piece in fitted.pieces {
     if piece.cut is :too_short(needs) {

@@ -63,6 +63,10 @@ fn load(options: Options) -> Plan {
 }
 
 fn run(options: Options) -> Exit {
+  // Nothing is made from a job that's refused, and a job with a flag never counts as done.
+  claim before io.save_or_print(_, _) { plan.make returned _ }
+  claim if succeeds and result is :done { lists.flags returned [] }
+
   fitted = load(options)
   output = if options.lists { lists.as_text(fitted) } else { sheet.render(fitted, options.view) }
   io.save_or_print(options.out?.path(), add => add(output)) catch e {

@@ -43,6 +43,15 @@ test "a short run is flagged, and the rest is still made" with scenarios {
   })
 }
 
+test "a collision is flagged, and the sheet is still made" with scenarios {
+  with_tool(() => {
+    result = run_command("-f table", input: "north 2 m in 22, east 1, south 1, west 2")
+    expect result.exit_code == 1
+    expect result.stderr == "piperun: Run 4 collides with run 1.\n"
+    expect result.stdout.contains("Run 4 collides with run 1.")
+  })
+}
+
 test "bad input is refused, and nothing is saved" with scenarios {
   with_tool(() => {
     expect run_command("-f table -o sheet", input: "up 1 m in 15\nsideways")
