@@ -1,3 +1,5 @@
+import random
+
 fn with_header(rows: Str) -> Catalog { read("code,kind,size,face,depth\n{rows}") }
 
 fn refusal(rows: Str) -> Text {
@@ -64,4 +66,47 @@ test "a missing column is named" {
   }
 
   expect read("") fails TableError { line: 1, .. }
+}
+
+// A socket whose depth is the lesser of two measurements.
+fn socket_of(drawn: [Mm; 3]) -> Socket {
+  Socket { diameter: drawn[0], face: max(drawn[1], drawn[2]), depth: min(drawn[1], drawn[2]) }
+}
+
+test "every part is read back as it was written, whatever the order of the columns" (
+  drawn: List<(Kind, [[Mm; 3]; 3])>,
+  seed: u64,
+) {
+  var expected = Catalog {}
+  var rows: List<List<Text>> = [["code", "description", "kind", "size", "face", "depth"]]
+  for i, (kind, numbers) in drawn {
+    part = Part { code: "P{i}", description: "part {i}" }
+    var sockets = numbers.map(own => socket_of(own)), sizes = sockets.map(socket => socket.diameter)
+    if kind.shape is some(shape) {
+      sockets.truncate(shape.outlets)
+      sizes.truncate(shape.outlets)
+      expected.fittings.push(Fitting { part, shape, sockets })
+    } else {
+      spigot = max(sizes[0], sizes[1])
+      if sizes[0] == sizes[1] { continue }  // That isn't a bush, and is refused above.
+      sockets = [Socket { ..sockets[0], diameter: min(sizes[0], sizes[1]) }]
+      sizes = [spigot, sockets[0].diameter]
+      expected.bushes.push(Bush { part, spigot, socket: sockets[0] })
+    }
+
+    rows.push([
+      part.code,
+      part.description,
+      "{kind.name}",
+      sizes.map(size => "{size}").join("x"),
+      sockets.map(socket => "{socket.face}").join("x"),
+      sockets.map(socket => "{socket.depth}").join("x"),
+    ])
+  }
+
+  var rng = random.new(seed), columns = [0, 1, 2, 3, 4, 5]
+  rng.shuffle(edit columns)
+  separator = each(",", ";")
+  expect read(rows.map(row => columns.map(column => row[column]).join(separator)).join("\n"))
+    == expected
 }
