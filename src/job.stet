@@ -48,7 +48,10 @@ pub fn are_joined(runs: [Run], earlier: Size, later: Size) -> Bool {
 
 pub fn read(text: Str) -> Job {
   var title = "Pipe run sketch", walk = Walk {}
-  for index, written in text.trim_prefix("\u{feff}").lines() {
+
+  // A carriage return on its own ends a line too, or a comment before it would hide the next runs.
+  cleaned = text.trim_prefix("\u{feff}").replace("\r\n", "\n").replace("\r", "\n")
+  for index, written in cleaned.lines() {
     walk.line = index + 1
     line = written.trim()
     if line.lower_ascii().starts_with("job:") {

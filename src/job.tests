@@ -38,6 +38,13 @@ test "a title, comments and Windows line ends are allowed" {
   expect job.runs == [Run { from: 0, direction: :up, length: 1000, diameter: 15, line: 3 }]
 }
 
+test "a title or a comment never swallows the runs after it" {
+  lines = ["job: Shed", "north 1 m in 15  # main", "up 2 m\neast 3 m"]
+  job = read(lines.join(each("\n", "\r\n", "\r")))
+  expect job.title == "Shed"
+  expect job.runs.map(run => (run.line, run.length)) == [(2, 1000), (3, 2000), (4, 3000)]
+}
+
 test "a bare number takes the last unit, unless that's doubtful" {
   expect understood("north 600 mm in 15, up 20") == "0 north 600/15, 1 up 20/15"
   expect understood("north 2 m in 15, up 19.999") == "0 north 2000/15, 1 up 19999/15"
