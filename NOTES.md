@@ -50,4 +50,4 @@
 - The picking list's pipe is the sum of the cut lengths, with nothing added for the saw or for waste.
   It leaves out runs that are too short, and says so.
 - The drawing isn't to scale, but keeps the order of the junctions along each axis.
-- `--out` may not name the job's file or the table.
+- `--out` may not name the job's file or the table, even if the job comes in by `< file`.

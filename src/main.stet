@@ -34,9 +34,20 @@ data Stop { exit: Exit, message: Text }
 
 fn refuse(message: Str) -> Stop { Stop { exit: :refused, message } }
 
-fn read_job(file: cli.File?) -> Text {
-  if file is some(named) { return io.read_text(named.path()) }
-  io.read_stdin().into_text() else fail refuse("the job isn't UTF-8 text")
+fn read_job(options: Options) -> Text {
+  if options.job is some(named) { return io.read_text(named.path()) }
+  read_standard_input(options.out).into_text() else fail refuse("the job isn't UTF-8 text")
+}
+
+// After `< job`, the job has a file though the command line doesn't name it.
+fn read_standard_input(out: cli.File?) -> List<u8> {
+  saved = out else return io.read_stdin()
+  file = io.open_stdin() else return io.read_stdin()
+  if io.stat(saved.path()) is some(stat) and stat.is_same_file(file.stat()) {
+    fail refuse("--out is one of the inputs")
+  }
+
+  file.read_all()
 }
 
 fn check_output_is_no_input(options: Options) {
@@ -51,7 +62,7 @@ fn load(options: Options) -> Plan {
   {
     check_output_is_no_input(options)
     stock = catalog.read(io.read_text(options.fittings.path()))
-    plan.make(job.read(read_job(options.job)), stock)
+    plan.make(job.read(read_job(options)), stock)
   } catch failure {
     fail match failure {
       Stop(stop) => stop

@@ -27,6 +27,13 @@ echo 'east 55 mm, down 1 m' >> job
 expect_exit 1 "$PROGRAM" --fittings table < job
 expect_text err 'Run 3 is too short'
 
+# A job that's redirected from a file is an input too.
+expect_exit 2 "$PROGRAM" --fittings table --out job < job
+expect_text err 'one of the inputs'
+expect_text job 'two meters north'
+expect_exit 1 "$PROGRAM" --fittings table --out sheet < job
+expect_text sheet 'TOO SHORT'
+
 expect_exit 2 "$PROGRAM" missing --fittings table
 expect_text err 'no such file or folder'
 
