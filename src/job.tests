@@ -103,7 +103,7 @@ data Walker { node: Size = 0, arrived: Direction? = none, turns: Int? = none, di
 
 // The phrases of a job, and the runs that they mean. It's lost if one is said with nothing to go
 // by.
-data Script { phrases: List<Text>, runs: List<Run> = [], is_lost: Bool = false }
+data Script { phrases: List<Text>, runs: List<Run> = [], is_lost: Bool = false, scale: Int? = none }
 
 const compass: List<Direction> = [:north, :east, :south, :west]
 
@@ -126,16 +126,29 @@ fn drawn_way(edit rng: random.Rng, walker: Walker) -> (Text, Direction?) {
   }
 }
 
+// The words for a length, and its millimeters. `scale` is the millimeters in the last unit said.
+fn Script.drawn_length(edit self, edit rng: random.Rng) -> (Text, Mm) {
+  (scale, names) = [
+    (1, "mm mil millimeter millimeters millimetre millimetres"),
+    (10, "cm centimeter centimeters centimetre centimetres"),
+    (1000, "m meter meters metre metres"),
+  ][rng.below(3)]
+  amount = if scale == 1000 { rng.between(1, 19) } else { rng.between(20, 999) }
+  unit: Text = if @scale == scale { "" } else { any_of(edit rng, names.words().list()) }
+  @scale = scale
+  ("{amount} {unit}", amount * scale)
+}
+
 // Returns the walker at the far end of the run.
 fn Script.say_run(edit self, edit rng: random.Rng, walker: Walker, is_branch: Bool) -> Walker {
   (way, meant) = drawn_way(edit rng, walker)
   if meant is none { @is_lost = true }
   direction = meant else :up
-  length = rng.between(1, 999)
+  (said_length, length) = @drawn_length(edit rng)
   is_sized = rng.chance(0.3)
   diameter = if is_sized { rng.between(10, 99) } else { walker.diameter }
   tee = if is_branch { any_of(edit rng, ["branch ", "a tee, ", "to a tee "]) } else { "" }
-  @phrases.push("{tee}{way} {length} mm{if is_sized { " in {diameter}" } else { "" }}")
+  @phrases.push("{tee}{way} {said_length}{if is_sized { " in {diameter} mm" } else { "" }}")
   @runs.push(Run { from: walker.node, direction, length, diameter, is_branch })
   turns = compass.find(direction) else walker.turns
   Walker { node: @runs.size, arrived: direction, turns, diameter }
