@@ -4,10 +4,19 @@ import unicode { Align }
 import ./catalog { Part }
 import ./clash
 import ./cutting { Cut, Mm }
+import ./job { Run }
 import ./plan { Meeting, Piece, Plan }
 
 pub data Row { cells: List<Text>, is_flagged: Bool = false }
 pub data Table { title: Text, columns: List<(Text, Align)>, rows: List<Row> }
+
+spec fn shows_run(row: Row, number: Int, run: Run) -> Bool {
+  row.cells.size > 4
+    and row.cells[0] == "{number}"
+    and row.cells[1] == "{run.diameter}"
+    and row.cells[2] == run.direction.name
+    and row.cells[3] == "{run.length}"
+}
 
 // The row ends with the piece's cut length, or else is flagged and says that it's too short.
 spec fn shows_cut(row: Row, cut: Cut) -> Bool {
@@ -19,7 +28,9 @@ spec fn shows_cut(row: Row, cut: Cut) -> Bool {
 
 pub fn cut_list(fitted: Plan) -> Table {
   claim result.rows.size == fitted.pieces.size
-  claim every i, piece in fitted.pieces { shows_cut(result.rows[i], piece.cut) }
+  claim every i, piece in fitted.pieces {
+    shows_run(result.rows[i], i + 1, piece.run) and shows_cut(result.rows[i], piece.cut)
+  }
 
   var rows = List<Row>()
   for i, piece in fitted.pieces {
