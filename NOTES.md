@@ -4,6 +4,11 @@
 - **Whose diameter is it in "reduce to 15 to a tee"?** It's the main's, as in "reduce to 15, then a
   tee", so `back` returns to 15. Likewise "north 2 m, in 15 to a tee" is refused. Rule 7 asks for
   this, though the ticket on tees only spoke of "to a tee" after a run's direction or length.
+- **Should a junction's parts be chosen to save a short run?** Today the lengths of the runs play no
+  part. With only `E,elbow,22,40x20,10`, "north 30 mm in 22, up 1 m" is flagged as too short, though
+  the elbow would fit if it were turned around.
+- **Should an open end count as flat in a collision?** Today it counts as rounded, which errs toward a
+  flag. So "north 2 m in 22, east 1, south 1, west 985 mm" collides, though it stops 4 mm short.
 
 ## Rules that must always hold
 1. Every pipe end meets a fitting of its own size, or is marked open.
