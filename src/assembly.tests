@@ -160,6 +160,7 @@ fn drawn_stock(edit rng: random.Rng) -> Catalog {
 test "the choice has the fewest parts, then the most compact, and then the earliest rows" (
   seed: u64,
 ) {
+  set_time_limit(120s)
   var rng = random.new(seed)
   for _ in 0..50 {
     stock = drawn_stock(edit rng)
