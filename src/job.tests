@@ -222,6 +222,11 @@ test "half a run can't lead to a tee" {
     .starts_with(`2: a run needs its direction and its length before "to a tee"`)
 }
 
+test "east to tee doesn't put the tee where the east run starts" {
+  expect understood("north 2 m in 22, east to tee, 1 m, up 1 m")
+    .starts_with(`1: a run needs its direction and its length before "to a tee"`)
+}
+
 test "going back to a tee never makes another" {
   expect understood("north 2 m in 22, branch up 1, back to the tee, north 1")
     == "0 north 2000/22, 1+ up 1000/22, 1 north 1000/22"
