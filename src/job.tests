@@ -227,6 +227,25 @@ test "east to tee doesn't put the tee where the east run starts" {
     .starts_with(`1: a run needs its direction and its length before "to a tee"`)
 }
 
+test "a tee that half a run goes to is never at that run's start, however it's worded" {
+  (half, rest) = each(("east", "1 m"), ("1 m", "east"), ("east in 15", "1 m"))
+  tee = each("tee", "branch", "15 mm tee", "15 mm pipe branch")
+  for link in links().filter(own => own.contains("to")) {
+    expect runs_of("north 2 m in 22, {half}{link} {tee}, {rest}, up 1 m") is none
+  }
+}
+
+test "the direction or the length of a branch may come before the word" {
+  branch = each(
+    "a left branch, 2 m",
+    "to the left a branch, 2 m",
+    "a 2 m branch to the left",
+    "to a 2 m branch to the left",
+  )
+
+  expect understood("north 2 m in 22, {branch}") == "0 north 2000/22, 1+ west 2000/22"
+}
+
 test "going back to a tee never makes another" {
   expect understood("north 2 m in 22, branch up 1, back to the tee, north 1")
     == "0 north 2000/22, 1+ up 1000/22, 1 north 1000/22"
