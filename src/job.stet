@@ -84,6 +84,7 @@ data Phrase {
   diameter: Mm? = none,
   is_branch: Bool = false,
   is_back: Bool = false,
+  was_half_at_to: Bool = false,  // It had just one of its way and its length at the last "to".
 }
 
 data Walk {
@@ -123,12 +124,9 @@ fn Walk.hear(edit self, term: Term) {
       @phrase.way = way
     }
     :branch => @start_branch()
+    :to => @phrase.was_half_at_to = (@phrase.way is none) != (@phrase.length is none)
     :to_branch => {
-      if (@phrase.way is none) != (@phrase.length is none) {
-        fail unclear(
-          `a run needs its direction and its length before "to a tee", as in "east 1 m to a tee"`
-        )
-      }
+      @check_no_half_run_goes_to_tee()
 
       // "Back to a tee" doesn't ask for a new one, so it's left to be refused.
       if not @phrase.is_back { @stop() }
@@ -151,8 +149,18 @@ fn Walk.start_branch(edit self) {
     )
   }
 
+  @check_no_half_run_goes_to_tee()
   if @phrase.is_branch { fail unclear("a branch needs a direction and a length") }
   @phrase.is_branch = true
+}
+
+// In "east to tee, 1 m", the tee is at the far end of a run that isn't complete.
+fn Walk.check_no_half_run_goes_to_tee(self) {
+  if @phrase.was_half_at_to {
+    fail unclear(
+      `a run needs its direction and its length before "to a tee", as in "east 1 m to a tee"`
+    )
+  }
 }
 
 fn Walk.stop(edit self) {

@@ -10,6 +10,7 @@ pub type Term =
   | diameter(Mm)
   | way(Way)
   | branch
+  | to
   | to_branch  // "to a tee", which ends the run before it
   | back
   | pause  // A phrase may go on after this.
@@ -52,7 +53,8 @@ pub fn read_line(line: Str) -> List<Term> {
       "branch" | "tee" => terms.push(branch)
       "," | "and" => terms.push(:pause)
       "then" | ";" | "." => terms.push(:stop)
-      "a" | "the" | "to" | "for" | "go" | "going" | "run" | "turn" | "on" | "off" | "ahead" => {}
+      "to" => terms.push(:to)
+      "a" | "the" | "for" | "go" | "going" | "run" | "turn" | "on" | "off" | "ahead" => {}
       else => {
         direction = Direction.from_name(word)
           else fail Unclear { message: "\"{word}\" has no meaning here" }

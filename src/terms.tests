@@ -10,6 +10,7 @@ test "filler words are dropped" {
     :pause,
     :stop,
     :branch,
+    :to,
     :way(:left),
     :stop,
   ]
