@@ -253,6 +253,11 @@ test "going back to a tee never makes another" {
     .starts_with(`1: "back" returns to the last tee`)
 }
 
+test "two backs with no break between them aren't taken for one" {
+  expect understood("north 2 m in 22, branch left 1, branch up 1, back back, straight on 1")
+    .starts_with(`1: "back" returns to the last tee, and has to be said on its own`)
+}
+
 // The runs, or none if the job is refused.
 fn runs_of(text: Str) -> List<Run>? {
   job = read(text) catch _ { return none }
