@@ -100,7 +100,25 @@ data Walk {
 
 fn unclear(message: Str) -> Unclear { Unclear { message } }
 
+// Whether the phrase has what a term of this kind would add to it.
+spec fn has_kind_of(phrase: Phrase, term: Term) -> Bool {
+  match term {
+    :length(_) => phrase.length is not none
+    :diameter(_) => phrase.diameter is not none
+    :way(_) => phrase.way is not none
+    :branch => phrase.is_branch
+    :back => phrase.is_back
+    :to | :to_branch | :pause | :stop => false
+  }
+}
+
 fn Walk.hear(edit self, term: Term) {
+  // Nothing that's said is dropped, merged with the same word before it, or replaced by a later
+  // one.
+  claim if succeeds and term is not :to | :to_branch | :pause | :stop {
+    has_kind_of(@phrase, term) and not has_kind_of(old @phrase, term)
+  }
+
   match term {
     :length(quantity) => {
       if @phrase.length is not none {
