@@ -100,6 +100,8 @@ data Walk {
 
 fn unclear(message: Str) -> Unclear { Unclear { message } }
 
+const back_is_not_alone = `"back" returns to the last tee, and has to be said on its own`
+
 // Whether the phrase has what a term of this kind would add to it.
 spec fn has_kind_of(phrase: Phrase, term: Term) -> Bool {
   match term {
@@ -152,6 +154,7 @@ fn Walk.hear(edit self, term: Term) {
     }
     :back => {
       @check_sized_branch_has_length()
+      if @phrase.is_back { fail unclear(back_is_not_alone) }
       @phrase.is_back = true
     }
     :pause => @end_phrase()
@@ -218,10 +221,7 @@ fn Walk.end_phrase(edit self) {
 
   phrase = @phrase
   if phrase.is_back {
-    if phrase != (Phrase { is_back: true }) {
-      fail unclear(`"back" returns to the last tee, and has to be said on its own`)
-    }
-
+    if phrase != (Phrase { is_back: true }) { fail unclear(back_is_not_alone) }
     @check_diameter_was_used()
     @place = @tees.pop() else fail unclear("there's no tee to go back to")
   } else if phrase.way is some(way) and phrase.length is some(length) {
