@@ -258,6 +258,11 @@ test "two backs with no break between them aren't taken for one" {
     .starts_with(`1: "back" returns to the last tee, and has to be said on its own`)
 }
 
+test "back to the main doesn't land on a branch" {
+  expect understood("north 2 m in 22, branch left 1, branch up 1, back to the main, straight on 1")
+    == `1: the last tee is on a branch, so "the main" is unclear: say "back" for each tee`
+}
+
 // The runs, or none if the job is refused.
 fn runs_of(text: Str) -> List<Run>? {
   job = read(text) catch _ { return none }
