@@ -263,6 +263,19 @@ test "back to the main doesn't land on a branch" {
     == `1: the last tee is on a branch, so "the main" is unclear: say "back" for each tee`
 }
 
+type Depth = Int where 1 <= it <= 6
+
+test "a run that's said to be back on the main is on the main, or is refused" (
+  depth: Depth,
+  backs: Depth,
+) {
+  open = max(depth - backs, 0) + 1
+  branches = ", branch left 1".repeat(depth) + ", back".repeat(depth - open)
+  runs = runs_of("north 2 m in 22{branches}, back {each("to", "on")} the main, up 1")
+  expect runs.map(all_runs => all_runs.last()?.from else 0)
+    == if open == 1 { some(1) } else { none }
+}
+
 // The runs, or none if the job is refused.
 fn runs_of(text: Str) -> List<Run>? {
   job = read(text) catch _ { return none }
