@@ -109,7 +109,7 @@ spec fn has_kind_of(phrase: Phrase, term: Term) -> Bool {
     :diameter(_) => phrase.diameter is not none
     :way(_) => phrase.way is not none
     :branch => phrase.is_branch
-    :back => phrase.is_back
+    :back | :back_to_main => phrase.is_back
     :to | :to_branch | :pause | :stop => false
   }
 }
@@ -152,9 +152,15 @@ fn Walk.hear(edit self, term: Term) {
       if not @phrase.is_back { @stop() }
       @start_branch()
     }
-    :back => {
+    :back | :back_to_main => {
       @check_sized_branch_has_length()
       if @phrase.is_back { fail unclear(back_is_not_alone) }
+      if term is :back_to_main and @tees.size > 1 {
+        fail unclear(
+          `the last tee is on a branch, so "the main" is unclear: say "back" for each tee`
+        )
+      }
+
       @phrase.is_back = true
     }
     :pause => @end_phrase()

@@ -166,7 +166,8 @@ fn Script.say_pipe(edit self, edit rng: random.Rng, start: Walker, depth: Int) {
 
     if rng.chance(0.4) {
       @say_pipe(edit rng, walker, depth + 1)
-      @phrases.push(any_of(edit rng, ["back", "back to the tee", "back on the main"]))
+      last = if depth == 0 { "back on the main" } else { "back at the tee" }
+      @phrases.push(any_of(edit rng, ["back", "back to the tee", last]))
     } else {
       walker = @say_run(edit rng, walker, false)
     }

@@ -13,6 +13,7 @@ pub type Term =
   | to
   | to_branch  // "to a tee", which ends the run before it
   | back
+  | back_to_main
   | pause  // A phrase may go on after this.
   | stop
 
@@ -43,10 +44,12 @@ pub fn read_line(line: Str) -> List<Term> {
         if Direction.from_name(words.peek()) is none { terms.push(:way(:straight)) }
       }
       "back" => {
-        _ = ["to the tee", "at the tee", "to the main", "on the main"].any(
-          tail => words.accept(tail)
-        )
-        terms.push(:back)
+        if words.accept("to the main") or words.accept("on the main") {
+          terms.push(:back_to_main)
+        } else {
+          _ = words.accept("to the tee") or words.accept("at the tee")
+          terms.push(:back)
+        }
       }
       "left" => terms.push(:way(:left))
       "right" => terms.push(:way(:right))
