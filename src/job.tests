@@ -40,7 +40,10 @@ test "a title, comments and Windows line ends are allowed" {
 
 test "a title or a comment never swallows the runs after it" {
   lines = ["job: Shed", "north 1 m in 15  # main", "up 2 m\neast 3 m"]
-  job = read(lines.join(each("\n", "\r\n", "\r")))
+
+  // These are all that Unicode's rules for breaking lines count as a forced break.
+  line_end = each("\n", "\r\n", "\r", "\u{b}", "\u{c}", "\u{85}", "\u{2028}", "\u{2029}")
+  job = read(lines.join(line_end))
   expect job.title == "Shed"
   expect job.runs.map(run => (run.line, run.length)) == [(2, 1000), (3, 2000), (4, 3000)]
 }
