@@ -46,7 +46,8 @@
 - `back to a tee` and `back to the branch` are refused. They never mean `back, then a tee`.
 - A diameter on its own, after a run and a comma, is refused, since it could belong to either run.
   So is a comma between digits.
-- A line of the job ends at a line feed, a carriage return or both.
+- A line of the job ends at a line feed, a carriage return or both, and at any other forced break,
+  such as a form feed or a word processor's soft line break.
 - A length is never rounded: a fraction of a millimeter is refused. So is any measurement over
   1,000 km, which keeps the sums from overflowing.
 - Two runs collide if they share no junction, and their center lines come closer than their radii add

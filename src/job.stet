@@ -48,10 +48,7 @@ pub fn are_joined(runs: [Run], earlier: Size, later: Size) -> Bool {
 
 pub fn read(text: Str) -> Job {
   var title = "Pipe run sketch", walk = Walk {}
-
-  // A carriage return on its own ends a line too, or a comment before it would hide the next runs.
-  cleaned = text.trim_prefix("\u{feff}").replace("\r\n", "\n").replace("\r", "\n")
-  for index, written in cleaned.lines() {
+  for index, written in with_line_feeds(text.trim_prefix("\u{feff}")).lines() {
     walk.line = index + 1
     line = written.trim()
     if line.lower_ascii().starts_with("job:") {
@@ -68,6 +65,16 @@ pub fn read(text: Str) -> Job {
 
   walk.finish() catch Unclear(e) { fail JobError { line: walk.line, message: e.message } }
   Job { title, runs: walk.runs }
+}
+
+// Whatever an editor may show as a new line has to end one, or a comment would hide the next runs.
+fn with_line_feeds(text: Str) -> Text {
+  var plain: Text = text
+  for line_end in ["\r\n", "\r", "\u{b}", "\u{c}", "\u{85}", "\u{2028}", "\u{2029}"] {
+    plain = plain.replace(line_end, "\n")
+  }
+
+  plain
 }
 
 // Where someone who follows the pipe has got to.
