@@ -52,6 +52,11 @@ test "a comment that ends in a soft line break doesn't swallow the next run" {
   expect understood("north 2 m in 22  # main\u{2028}up 1 m") == "0 north 2000/22, 1 up 1000/22"
 }
 
+test "two jobs in one file aren't joined by an elbow" {
+  expect understood("job: Smith\nnorth 2 m in 22\njob: Jones\nup 1 m in 15")
+    == "3: a second job begins here: give each job a sheet of its own"
+}
+
 test "a bare number takes the last unit, unless that's doubtful" {
   expect understood("north 600 mm in 15, up 20") == "0 north 600/15, 1 up 20/15"
   expect understood("north 2 m in 15, up 19.999") == "0 north 2000/15, 1 up 19999/15"
