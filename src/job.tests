@@ -57,6 +57,21 @@ test "two jobs in one file aren't joined by an elbow" {
     == "3: a second job begins here: give each job a sheet of its own"
 }
 
+test "every title that's given is the job's, wherever it stands, or the job is refused" {
+  var lines: List<Text> = ["north 2 m in 22", "# riser", "up 1 m"]
+  titles = ["Smith", "Jones", "Patel"][..each(0..=3)]
+  for title in titles {
+    lines.insert(each(0..=lines.size), "{each("job:", " JOB: ")}{title}")
+  }
+
+  text = lines.join("\n")
+  if titles.size > 1 {
+    expect read(text) fails JobError { .. }
+  } else {
+    expect read(text).title == (titles.first() else "Pipe run sketch")
+  }
+}
+
 test "a bare number takes the last unit, unless that's doubtful" {
   expect understood("north 600 mm in 15, up 20") == "0 north 600/15, 1 up 20/15"
   expect understood("north 2 m in 15, up 19.999") == "0 north 2000/15, 1 up 19999/15"
