@@ -47,11 +47,18 @@ pub fn are_joined(runs: [Run], earlier: Size, later: Size) -> Bool {
 }
 
 pub fn read(text: Str) -> Job {
-  var title = "Pipe run sketch", walk = Walk {}
+  var title: Text? = none, walk = Walk {}
   for index, written in with_line_feeds(text.trim_prefix("\u{feff}")).lines() {
     walk.line = index + 1
     line = written.trim()
     if line.lower_ascii().starts_with("job:") {
+      if title is not none {
+        fail JobError {
+          line: walk.line,
+          message: "a second job begins here: give each job a sheet of its own",
+        }
+      }
+
       title = line[4..].trim()
       continue
     }
@@ -64,7 +71,7 @@ pub fn read(text: Str) -> Job {
   }
 
   walk.finish() catch Unclear(e) { fail JobError { line: walk.line, message: e.message } }
-  Job { title, runs: walk.runs }
+  Job { title: title else "Pipe run sketch", runs: walk.runs }
 }
 
 // Whatever an editor may show as a new line has to end one, or a comment would hide the next runs.
