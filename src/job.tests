@@ -82,6 +82,11 @@ test "a bare number takes the last unit, unless that's doubtful" {
   expect understood("north 30 cm in 15, up 20") == "0 north 300/15, 1 up 200/15"
 }
 
+test "a point that touches the word before it doesn't change a length tenfold" {
+  expect understood("north 2 m in 22{each(" then.5 m up", "...5 m up")}")
+    .starts_with("1: this point could be a full stop or part of the number")
+}
+
 test "what's incomplete or has two meanings is refused" {
   (said, message) = each(
     ("a branch to the left", "a run has a direction, but no length"),
