@@ -87,6 +87,15 @@ test "a point that touches the word before it doesn't change a length tenfold" {
     .starts_with("1: this point could be a full stop or part of the number")
 }
 
+test "a point is only read where a space or a comma shows which side it belongs to" {
+  link = each(",", ";", ".", "..", " then", " and", " and go", ", branch", " to a tee")
+  before = "22 mm pipe, north 2 m{link}"
+  expect understood("{before} .5 m up").ends_with("up 500/22")
+  expect understood("{before}. 5 m up").ends_with("up 5000/22")
+  expect runs_of("{before}.5 m up")
+    == if link is "," | ";" { runs_of("{before} .5 m up") } else { none }
+}
+
 test "what's incomplete or has two meanings is refused" {
   (said, message) = each(
     ("a branch to the left", "a run has a direction, but no length"),
