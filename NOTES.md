@@ -45,7 +45,8 @@
 - `back` restores the diameter and the facing that held before the branch.
 - `back to a tee` and `back to the branch` are refused. They never mean `back, then a tee`.
 - A diameter on its own, after a run and a comma, is refused, since it could belong to either run.
-  So is a comma between digits.
+  So is a comma between digits, and a point that could start a number or end a sentence, as in
+  "then.5 m" or "...5 m".
 - A line of the job ends at a line feed, a carriage return or both, and at any other forced break,
   such as a form feed or a word processor's soft line break.
 - A length is never rounded: a fraction of a millimeter is refused. So is any measurement over

@@ -83,7 +83,7 @@ test "a bare number takes the last unit, unless that's doubtful" {
 }
 
 test "a point that touches the word before it doesn't change a length tenfold" {
-  expect understood("north 2 m in 22{each(" then.5 m up", "...5 m up")}")
+  expect understood("22 mm pipe, north 2 m{each(" then.5 m up", "...5 m up")}")
     .starts_with("1: this point could be a full stop or part of the number")
 }
 

@@ -29,6 +29,12 @@ pub fn Words.new(line: Str) -> Words {
     if text[at].is_letter() {
       end = text.skip(at, letters)
     } else if starts_numeral(text, at) {
+      if text[at] == '.' and text.get(at - 1) is some('a'..='z' | '.') {
+        fail Unclear {
+          message: "this point could be a full stop or part of the number: write 0.5, or put a space after it",
+        }
+      }
+
       end = text.skip(at, numeral_bytes)
       if text[end - 1] == '.' { end -= 1 }
       if text.get(end) == ',' and is_digit_at(text, end + 1) {
@@ -51,10 +57,8 @@ pub fn Words.new(line: Str) -> Words {
 fn is_digit_at(text: Str, at: Int) -> Bool { text.get(at) is some('0'..='9') }
 fn is_letter_at(text: Str, at: Int) -> Bool { text.get(at) is some('a'..='z') }
 
-// The point in "up .5" starts a numeral, but the one in "north.5 m up" ends a sentence.
 fn starts_numeral(text: Str, at: Int) -> Bool {
-  is_digit_at(text, at)
-    or (text[at] == '.' and is_digit_at(text, at + 1) and not is_letter_at(text, at - 1))
+  is_digit_at(text, at) or (text[at] == '.' and is_digit_at(text, at + 1))
 }
 
 fn is_hyphen(text: Str, at: Int) -> Bool {

@@ -9,7 +9,7 @@ fn heard(line: Str) -> Text {
 test "a line is split into words, numerals and punctuation" {
   expect Words("North 1.5m,  twenty-two; up .5. East 2.").words
     == ["north", "1.5", "m", ",", "twenty", "two", ";", "up", ".5", ".", "east", "2", "."]
-  expect Words("north.5 m").words == ["north", ".", "5", "m"]
+  expect Words("north.5 m") fails Unclear { .. }
 }
 
 test "quantities are read as people say them" {
