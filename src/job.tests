@@ -32,6 +32,11 @@ test "a diameter holds until it's changed" {
     == "0 north 1000/22, 1+ up 1000/15, 1 north 1000/22"
 }
 
+test "a diameter after back is for the runs that follow" {
+  expect understood("north 2 m in 22, branch left 1, back, 15 mm pipe, north 1")
+    == "0 north 2000/22, 1+ west 1000/22, 1 north 1000/15"
+}
+
 test "a title, comments and Windows line ends are allowed" {
   job = read("\u{feff}Job: Flat #4 \r\n# from the meter\r\nup 1 m in 15  # riser\r\n")
   expect job.title == "Flat #4"
