@@ -360,6 +360,12 @@ fn expect_alike(wording: Str, other: Str) {
 
 test "to a tee is always read as then a tee" { expect_alike(each(to_a_tee), ", then a tee") }
 
+test "back ends what came before it, whatever break follows" {
+  link = each(",", " and")
+  next = each("", "18 mm pipe,")
+  expect_alike("branch up 1 m, back{link} {next}", "branch up 1 m, back then {next}")
+}
+
 test "a branch has the size and the length that were said, and the main keeps its own" (
   size: Mm,
   length: Mm,
