@@ -244,6 +244,7 @@ fn Walk.end_phrase(edit self) {
     if phrase != (Phrase { is_back: true }) { fail unclear(back_is_not_alone) }
     @check_diameter_was_used()
     @place = @tees.pop() else fail unclear("there's no tee to go back to")
+    @follows_run = false
   } else if phrase.way is some(way) and phrase.length is some(length) {
     @add_run(way, length)
   } else if phrase.diameter is some(diameter) and phrase == (Phrase { diameter }) {
