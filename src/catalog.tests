@@ -41,6 +41,15 @@ test "a spreadsheet's export is read, with its own columns, order and blank rows
   expect catalog.fittings[0].sockets[1] == Socket { diameter: 15, face: 20, depth: 11 }
 }
 
+test "columns that aren't used may share a name, and a line of spaces is a blank row" {
+  written = each(
+    "code,kind,size,face,depth,Price,Price\nE,elbow,15,20,11,1.00,1.20",
+    "code,kind,size,face,depth\nE,elbow,15,20,11\n \n",
+  )
+
+  expect read(written) == with_header("E,elbow,15,20,11")
+}
+
 test "a row that can't be trusted is refused, with its line" {
   expect refusal("E,elbow,15,20,11\nE,elbow,22,28,16") == "3: the code E is used twice"
   expect refusal(",elbow,15,20,11") == "2: the code is blank"
