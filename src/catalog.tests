@@ -1,4 +1,5 @@
 import random
+import ./samples
 
 fn with_header(rows: Str) -> Catalog { read("code,kind,size,face,depth\n{rows}") }
 
@@ -75,6 +76,30 @@ test "a missing column is named" {
   }
 
   expect read("") fails TableError { line: 1, .. }
+}
+
+test "other columns and blank rows never change what's read" (seed: u64) {
+  plain = samples.shop_table.utf8_lossy()
+  var rng = random.new(seed)
+  var rows = plain.lines().map(line => line.split(',').map(cell => "{cell}"))
+  for _ in 0..rng.below(5) {
+    at = rng.below(rows[0].size + 1)
+    for edit row in rows { row.insert(at, ["price", "Price", "", "22"][rng.below(4)]) }
+  }
+
+  var lines = rows.map(row => row.join(","))
+  for _ in 0..rng.below(4) {
+    lines.insert(rng.below(lines.size + 1), ["", " ", "\t", ",,", ",".repeat(20)][rng.below(5)])
+  }
+
+  expect read(lines.join("\n")) == samples.shop()
+}
+
+test "a column that's used can't be given twice, and no row may be out of step with the header" {
+  name = each("code", "Kind", "size", "face", " depth", "description")
+  expect read("code,kind,size,face,depth,description,{name}\n") fails TableError { line: 1, .. }
+  expect refusal(each("E,elbow,15,20", "E,elbow,15,20,11,5"))
+    == "2: a row has a different number of cells than the header"
 }
 
 // A socket whose depth is the lesser of two measurements.
