@@ -43,30 +43,32 @@ pub fn read(text: Str) -> Catalog {
 }
 
 fn read_rows(text: Str) -> Catalog {
-  var reader = csv.named_reader(text, csv.guess_separator(text))
-  reader.rename_columns(name => name.trim().lower_ascii())
-  if required_columns.first_where(name => not reader.names.has(name)) is some(name) {
-    fail TableError { line: 1, message: "there's no column called {name}" }
-  }
-
+  var reader = csv.reader(text, csv.guess_separator(text))
+  names = read_header(edit reader)
   var catalog = Catalog {}, codes = Set<Text>()
-  while reader.next() {
-    if reader.row.all(written => written.is_blank()) { continue }
+  while next_row(edit reader) {
+    if reader.row.size != names.size {
+      fail TableError {
+        line: reader.line,
+        message: "a row has a different number of cells than the header",
+      }
+    }
+
     row = Row {
       line: reader.line,
-      code: cell(reader, "code"),
-      size: cell(reader, "size"),
-      face: cell(reader, "face"),
-      depth: cell(reader, "depth"),
+      code: cell(reader.row, names, "code"),
+      size: cell(reader.row, names, "size"),
+      face: cell(reader.row, names, "face"),
+      depth: cell(reader.row, names, "depth"),
     }
 
     if row.code.is_empty() { fail row.error("the code is blank") }
     if codes.has(row.code) { fail row.error("the code {row.code} is used twice") }
     codes.add(row.code)
 
-    kind = Kind.from_name(cell(reader, "kind").lower_ascii())
+    kind = Kind.from_name(cell(reader.row, names, "kind").lower_ascii())
       else fail row.error("the kind must be elbow, tee, coupling, reducer or bush")
-    var description = cell(reader, "description")
+    var description = cell(reader.row, names, "description")
     if description.is_empty() { description = "{kind.name} {row.size}" }
     part = Part { code: row.code, description }
     match kind.shape {
@@ -78,8 +80,36 @@ fn read_rows(text: Str) -> Catalog {
   catalog
 }
 
+// Moves to the next row that isn't blank, if there is one.
+fn next_row(edit reader: csv.Reader) -> Bool {
+  while reader.next() {
+    if reader.row.any(written => not written.is_blank()) { return true }
+  }
+
+  false
+}
+
+// Returns the columns' names. csv's named reader won't do, since it refuses a repeat of any name.
+fn read_header(edit reader: csv.Reader) -> List<Text> {
+  if not next_row(edit reader) { fail TableError { line: 1, message: "the table is empty" } }
+  names = reader.row.map(name => name.trim().lower_ascii())
+  if required_columns.first_where(name => not names.has(name)) is some(name) {
+    fail TableError { line: reader.line, message: "there's no column called {name}" }
+  }
+
+  for name in required_columns + ["description"] {
+    if names.count(other => other == name) > 1 {
+      fail TableError { line: reader.line, message: "two columns are called {name}" }
+    }
+  }
+
+  names
+}
+
 // A column that isn't there is blank.
-fn cell(reader: csv.Reader, column: Str) -> Text { (reader.get(column) else "").trim() }
+fn cell(cells: [Text], names: [Text], column: Str) -> Text {
+  if names.find_where(name => name == column) is some(at) { cells[at].trim() } else { "" }
+}
 
 fn Row.error(self, message: Str) -> TableError { TableError { line: @line, message } }
 
