@@ -77,6 +77,12 @@ test "output that can't be saved has its own exit code" with scenarios {
   })
 }
 
+test "a name for the output that's too long isn't blamed on the job" with scenarios {
+  with_tool(() => {
+    expect run_command("job -f table -o {"a".repeat(300)}").exit_code == 3
+  })
+}
+
 test "whatever fails, the saved sheet is the old one or the new one" with scenarios {
   with_tool(() => {
     write_file("sheet", "yesterday's")
