@@ -83,6 +83,25 @@ test "a name for the output that's too long isn't blamed on the job" with scenar
   })
 }
 
+test "a file that can't be reached exits with 3 as the output, and 2 as an input" with scenarios {
+  path = each("nowhere/x", "job/x", "a".repeat(300), "locked/x")
+  with_tool(() => {
+    write_file("locked/x", spec_job)
+    scenarios.main_host().edit_disk(disk => { disk.denied = ["locked", "locked/x"] })
+    for result in [
+      run_command("job -f table -o {path}"),
+      run_command("-f table -o {path}", input: spec_job),
+    ] {
+      expect result.exit_code == 3
+      expect result.stderr.starts_with("piperun: can't write the output: ")
+    }
+
+    write_file("sheet", "yesterday's")
+    expect run_command("{path} -f table -o sheet").exit_code == 2
+    expect run_command("job -f {path} -o sheet").exit_code == 2
+  })
+}
+
 test "whatever fails, the saved sheet is the old one or the new one" with scenarios {
   with_tool(() => {
     write_file("sheet", "yesterday's")
