@@ -34,6 +34,10 @@ data Stop { exit: Exit, message: Text }
 
 fn refuse(message: Str) -> Stop { Stop { exit: :refused, message } }
 
+fn lose_output(cause: io.Error) -> Stop {
+  Stop { exit: :output_lost, message: "can't write the output: {cause}" }
+}
+
 fn read_job(options: Options) -> Text {
   if options.job is some(named) { return io.read_text(named.path()) }
   read_standard_input(options.out).into_text() else fail refuse("the job isn't UTF-8 text")
@@ -43,17 +47,22 @@ fn read_job(options: Options) -> Text {
 fn read_standard_input(out: cli.File?) -> List<u8> {
   saved = out else return io.read_stdin()
   file = io.open_stdin() else return io.read_stdin()
-  if io.stat(saved.path()) is some(stat) and stat.is_same_file(file.stat()) {
-    fail refuse("--out is one of the inputs")
-  }
-
+  check_output_is_not(file.stat(), saved)
   file.read_all()
 }
 
 fn check_output_is_no_input(options: Options) {
   out = options.out else return
-  is_job = options.job is some(named) and io.is_same_file(out.path(), named.path())
-  if is_job or io.is_same_file(out.path(), options.fittings.path()) {
+  if options.job is some(named) and io.stat(named.path()) is some(stat) {
+    check_output_is_not(stat, out)
+  }
+
+  if io.stat(options.fittings.path()) is some(stat) { check_output_is_not(stat, out) }
+}
+
+fn check_output_is_not(input: system.Stat, out: cli.File) {
+  existing = io.stat(out.path()) catch e { fail lose_output(e) }
+  if existing is some(stat) and stat.is_same_file(input) {
     fail refuse("--out is one of the inputs")
   }
 }
@@ -80,9 +89,7 @@ fn run(options: Options) -> Exit {
 
   fitted = load(options)
   output = if options.lists { lists.as_text(fitted) } else { sheet.render(fitted, options.view) }
-  io.save_or_print(options.out?.path(), add => add(output)) catch e {
-    fail Stop { exit: :output_lost, message: "can't write the output: {e}" }
-  }
+  io.save_or_print(options.out?.path(), add => add(output)) catch e { fail lose_output(e) }
 
   flags = lists.flags(fitted)
   for flag in flags { io.print_error("piperun: {flag}") }
