@@ -26,10 +26,27 @@ spec fn shows_cut(row: Row, cut: Cut) -> Bool {
   }
 }
 
+// The three cells from `at` say that the end is open, or give the depth and the allowance that its
+// cut was worked out from.
+spec fn shows_end(cells: [Text], at: Size, end: Meeting?) -> Bool {
+  at + 3 <= cells.size and match end {
+    none => cells[at] == "open" and cells[at + 1] == "-" and cells[at + 2] == "0"
+    some(meeting) => {
+      mouth = meeting.joint.mouth()
+      cells[at + 1] == "{mouth.depth}" and cells[at + 2] == "{mouth.face - mouth.depth}"
+    }
+  }
+}
+
 pub fn cut_list(fitted: Plan) -> Table {
   claim result.rows.size == fitted.pieces.size
   claim every i, piece in fitted.pieces {
     shows_run(result.rows[i], i + 1, piece.run) and shows_cut(result.rows[i], piece.cut)
+  }
+
+  claim every i, piece in fitted.pieces {
+    shows_end(result.rows[i].cells, 4, piece.start)
+      and shows_end(result.rows[i].cells, 7, piece.finish)
   }
 
   var rows = List<Row>()
@@ -69,6 +86,8 @@ fn cut_cell(cut: Cut) -> Text {
 }
 
 fn end_cells(end: Meeting?, fitted: Plan) -> List<Text> {
+  claim result.size == 3 and shows_end(result, 0, end)
+
   meeting = end else return ["open", "-", "0"]
   junction = fitted.junctions[meeting.junction]
   codes = [junction.assembly.fitting.part.code] + meeting.joint.bushes.map(bush => bush.part.code)

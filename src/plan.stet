@@ -25,7 +25,12 @@ pub type Piece {
 
 pub data Plan { title: Text, junctions: List<Junction>, pieces: List<Piece> }
 
-pub fn Plan.runs(self) -> List<Run> { @pieces.map(piece => piece.run) }
+pub fn Plan.runs(self) -> List<Run> {
+  // The claim about flags calls this too, so it has to be right by itself.
+  claim result.size == @pieces.size and every i, piece in @pieces { result[i] == piece.run }
+
+  @pieces.map(piece => piece.run)
+}
 
 spec fn is_open_or_fits(end: Meeting?, run: Run) -> Bool {
   if end is some(meeting) { assembly.takes(meeting.joint, run.diameter) } else { true }
