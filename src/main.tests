@@ -24,6 +24,30 @@ test "a job comes from a file or standard input, and is printed or saved" with s
   })
 }
 
+const kitchen: [u8] = embed "../examples/kitchen.txt"
+
+// A thorough run damages both of these files, which have most of what their formats allow.
+test "the example job is cut as it was worked out by hand" with scenarios {
+  with_tool(() => {
+    write_file("kitchen", kitchen)
+    result = run_command("kitchen -f table --lists")
+    expect result.exit_code == 0
+    expect result.stdout.lines()[4..14].map(row => "{row.words().last() else ""}") == [
+      "{500 - 16}",
+      "{2000 - 16 - 16}",
+      "{1000 - (16 + 24) - 9}",
+      "{600 - 13 - 9}",
+      "{450 - 9}",
+      "{800 - 9 - 12}",
+      "{1500 - 12 - 9}",
+      "{1200 - 13}",
+      "{900 - 9 - 10}",
+      "{1400 - 12}",
+    ]
+    expect run_command("kitchen -f table -o sheet") == CommandResult {}
+  })
+}
+
 test "the corner can be chosen, or the drawing left out" with scenarios {
   fitted = samples.planned(spec_job)
   with_tool(() => {
