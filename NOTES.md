@@ -9,6 +9,13 @@
   the elbow would fit if it were turned around.
 - **Should an open end count as flat in a collision?** Today it counts as rounded, which errs toward a
   flag. So "north 2 m in 22, east 1, south 1, west 985 mm" collides, though it stops 4 mm short.
+- **Is "the branch" or "the tee" always a new one?** Today it is, except after `back`. So "branch left
+  1 m, then on the branch, up 1 m" gets a second tee with an open outlet, and not an elbow. It could
+  be refused while a branch is open, but so would "off the branch, up 1 m" be, which is right today.
+- **Where is the tee in "east, a tee, 1 m"?** Today it's at the start of the east run, as in "to the
+  left, a branch, 600 mm". Both could be refused, as "east to a tee, 1 m" is.
+- **Should diameters that disagree be refused?** Today the last one wins. So "reduce to 15, up 1 m in
+  22" has nothing in 15, and "reduce to 28" makes a 22 mm pipe larger.
 
 ## Rules that must always hold
 1. Every pipe end meets a fitting of its own size, or is marked open.
