@@ -46,6 +46,7 @@ test "columns that aren't used may share a name, and a line of spaces is a blank
   written = each(
     "code,kind,size,face,depth,Price,Price\nE,elbow,15,20,11,1.00,1.20",
     "code,kind,size,face,depth\nE,elbow,15,20,11\n \n",
+    " \ncode;kind;size;face;depth\n \nE;elbow;15;20;11",
   )
 
   expect read(written) == with_header("E,elbow,15,20,11")
@@ -92,7 +93,7 @@ test "other columns and blank rows never change what's read" (seed: u64) {
     lines.insert(rng.below(lines.size + 1), ["", " ", "\t", ",,", ",".repeat(20)][rng.below(5)])
   }
 
-  expect read(lines.join("\n")) == samples.shop()
+  expect read(lines.join("\n").replace(",", each(",", ";", "\t"))) == samples.shop()
 }
 
 test "a column that's used can't be given twice, and no row may be out of step with the header" {
