@@ -43,7 +43,9 @@ pub fn read(text: Str) -> Catalog {
 }
 
 fn read_rows(text: Str) -> Catalog {
-  var reader = csv.reader(text, csv.guess_separator(text))
+  // A line of spaces would throw off the guess.
+  separator = csv.guess_separator(text.lines().filter(line => not line.is_blank()).join("\n"))
+  var reader = csv.reader(text, separator)
   names = read_header(edit reader)
   var catalog = Catalog {}, codes = Set<Text>()
   while next_row(edit reader) {
