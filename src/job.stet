@@ -129,8 +129,7 @@ spec fn has_kind_of(phrase: Phrase, term: Term) -> Bool {
 }
 
 fn Walk.hear(edit self, term: Term) {
-  // Nothing that's said is dropped, merged with the same word before it, or replaced by a later
-  // one.
+  // Each of these is taken into the phrase, and never in place of another of its kind.
   claim if succeeds and term is not :to | :to_branch | :pause | :stop {
     has_kind_of(@phrase, term) and not has_kind_of(old @phrase, term)
   }
