@@ -301,3 +301,43 @@ test "a small bare number after centimeters is refused" with scenarios {
       == refused("line 1 of the job: say the unit of 3: m, cm or mm")
   })
 }
+
+test "speaking of a tee that's already there doesn't make another" with scenarios {
+  said = each(
+    "22 mm pipe, north 2 m, branch left 1 m, then on the branch, up 1 m",
+    "22 mm pipe, north 2 m, branch left 1 m in 15, go to the tee, north 1 m",
+  )
+
+  with_tool(() => {
+    expect lists_for(said) == refused(
+      `line 1 of the job: the job already has a tee, so "the tee" or "the branch" is unclear: say "a branch" for a new one, "back" to return, or just the next run to carry on`
+    )
+  })
+}
+
+test "the tee can still be the first, end a run or follow back" with scenarios {
+  with_tool(() => {
+    expect lists_for(
+      "22 mm pipe, north 2 m, the branch left 1 m, up 1 m to the tee, east 500 mm in 15, back, off the tee, up 400 mm"
+    )
+      == printed("""
+        Pipe run sketch
+
+        Cut list (mm)
+        Run  Dia  Way    Stated  From          Enters  Allow  To            Enters  Allow   Cut
+          1   22  north    2000  open               -      0  A: T22            16     13  1987
+          2   22  west     1000  A: T22            16     13  B: E22            16     12   975
+          3   22  up       1000  B: E22            16     12  C: T22-22-15      16      9   979
+          4   15  east      500  C: T22-22-15      11     13  open               -      0   487
+          5   22  up        400  C: T22-22-15      16      9  open               -      0   391
+
+        Picking list
+        Quantity  Code       Description
+               1  E22        Copper elbow 22
+               1  T22        Copper tee 22
+               1  T22-22-15  Copper reducing tee 22 x 22 x 15
+          487 mm  pipe       15 mm pipe, in 1 piece
+         4332 mm  pipe       22 mm pipe, in 4 pieces
+        """)
+  })
+}
