@@ -360,6 +360,33 @@ fn expect_alike(wording: Str, other: Str) {
 
 test "to a tee is always read as then a tee" { expect_alike(each(to_a_tee), ", then a tee") }
 
+// The nodes that have a tee, or none if the job is refused.
+fn tees_of(text: Str) -> Set<Size>? {
+  runs = try runs_of(text)
+  Set.of(runs.filter(run => run.is_branch).map(run => run.from))
+}
+
+test "speaking of a tee that's already there never adds one, wherever it's said" {
+  (link, mention) = each(
+    ("", "on the branch"),
+    ("", "off the tee"),
+    ("", "off the 15 mm branch"),
+    ("", "on the fifteen mm pipe tee"),
+    (",", "go to the tee"),
+    ("\n", "to the 15 branch"),
+  )
+
+  for first in fragments {
+    for second in fragments {
+      before = "north 2 m in 22, branch left 1 m {first} {second}{link}"
+      for next in fragments {
+        tees = tees_of("{before} {mention} {next} down 1 m")
+        expect tees is none or tees == tees_of("{before} {next} down 1 m")
+      }
+    }
+  }
+}
+
 test "back ends what came before it, whatever break follows" {
   link = each(",", " and")
   next = each("", "18 mm pipe,")
