@@ -9,9 +9,9 @@
   the elbow would fit if it were turned around.
 - **Should an open end count as flat in a collision?** Today it counts as rounded, which errs toward a
   flag. So "north 2 m in 22, east 1, south 1, west 985 mm" collides, though it stops 4 mm short.
-- **Is "the branch" or "the tee" always a new one?** Today it is, except after `back`. So "branch left
-  1 m, then on the branch, up 1 m" gets a second tee with an open outlet, and not an elbow. It could
-  be refused while a branch is open, but so would "off the branch, up 1 m" be, which is right today.
+- **Should "the left branch" and "the 2 m branch" be refused like "the branch"?** Today they ask for a
+  new tee, since only a diameter is taken as "a size between". So does "the" at the end of one line
+  with "branch" on the next.
 - **Where is the tee in "east, a tee, 1 m"?** Today it's at the start of the east run, as in "to the
   left, a branch, 600 mm". Both could be refused, as "east to a tee, 1 m" is.
 - **Should diameters that disagree be refused?** Today the last one wins. So "reduce to 15, up 1 m in
@@ -26,6 +26,7 @@
 6. A tee is at the junction where I said it was, or the job is refused.
 7. A job gives the same sheet whether I say "to a tee" or ", then a tee", and whether I say
    "a 15 mm branch" or "a branch in 15".
+8. Saying "on the branch" or "off the tee" of one that's already there never adds a tee.
 
 ## Other rules
 - A bare number, as in "up one", takes the unit of the length before it. The clerk is asked to say the

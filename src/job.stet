@@ -2,7 +2,7 @@
 import ./cutting { Mm }
 import ./space { Direction, Point }
 import ./speech { Quantity, Unclear, Unit }
-import ./terms { Term, Way }
+import ./terms { Mention, Term, Way }
 
 // Runs meet at nodes. Node 0 is where the job starts, and the run at index i ends at node i + 1.
 pub data Run {
@@ -122,15 +122,15 @@ spec fn has_kind_of(phrase: Phrase, term: Term) -> Bool {
     :length(_) => phrase.length is not none
     :diameter(_) => phrase.diameter is not none
     :way(_) => phrase.way is not none
-    :branch => phrase.is_branch
+    :branch(_) => phrase.is_branch
     :back | :back_to_main => phrase.is_back
-    :to | :to_branch | :pause | :stop => false
+    :to | :to_branch(_) | :pause | :stop => false
   }
 }
 
 fn Walk.hear(edit self, term: Term) {
   // Each of these is taken into the phrase, and never in place of another of its kind.
-  claim if succeeds and term is not :to | :to_branch | :pause | :stop {
+  claim if succeeds and term is not :to | :to_branch(_) | :pause | :stop {
     has_kind_of(@phrase, term) and not has_kind_of(old @phrase, term)
   }
 
@@ -156,9 +156,13 @@ fn Walk.hear(edit self, term: Term) {
 
       @phrase.way = way
     }
-    :branch => @start_branch()
+    :branch(mention) => {
+      @check_is_no_earlier_tee(mention)
+      @start_branch()
+    }
     :to => @phrase.was_half_at_to = (@phrase.way is none) != (@phrase.length is none)
-    :to_branch => {
+    :to_branch(mention) => {
+      @check_is_no_earlier_tee(mention)
       @check_no_half_run_goes_to_tee()
 
       // "Back to a tee" doesn't ask for a new one, so it's left to be refused.
@@ -178,6 +182,21 @@ fn Walk.hear(edit self, term: Term) {
     }
     :pause => @end_phrase()
     :stop => @stop()
+  }
+}
+
+// "The tee" could be one that the job already has, and then it mustn't make another.
+fn Walk.check_is_no_earlier_tee(self, mention: Mention) {
+  if not mention.is_definite or @phrase.is_branch or @phrase.is_back { return }
+
+  // A whole run leads to a new tee, and "back" has led to an old one.
+  if @phrase.way is not none and @phrase.length is not none { return }
+  if @phrase.way is none and @phrase.length is none and @place.node < @runs.size { return }
+
+  if @runs.any(run => run.is_branch) {
+    fail unclear(
+      `the job already has a tee, so "the tee" or "the branch" is unclear: say "a branch" for a new one, "back" to return, or just the next run to carry on`
+    )
   }
 }
 

@@ -241,6 +241,8 @@ fn links() -> List<Text> {
   words.flat_map(first => words.flat_map(second => words.map(third => "{first}{second}{third}")))
 }
 
+const already_has_a_tee = ": the job already has a tee"
+
 test "a tee that's said after a whole run is at its far end, or is refused" {
   (before, runs) = each(
     ("east 1 m in 22", "0 east 1000/22, 1+"),
@@ -253,7 +255,9 @@ test "a tee that's said after a whole run is at its far end, or is refused" {
   for link in links() {
     has_break = [",", "and", "then", "\n"].any(word => link.contains(word))
     heard = understood("{before}{link} {tee}, up 1 m")
-    if has_break or link.ends_with("to a") or link.ends_with("to the") {
+    if has_break and link.ends_with("the") and before.contains("branch") {
+      expect heard.contains(already_has_a_tee)
+    } else if has_break or link.ends_with("to a") or link.ends_with("to the") {
       expect heard == "{runs} up 1000/22"
     } else {
       expect heard.starts_with("1: a tee could be at either end")
@@ -385,6 +389,38 @@ test "speaking of a tee that's already there never adds one, wherever it's said"
       }
     }
   }
+}
+
+const the_tee = [
+  "the tee", "the branch", "the 15 mm branch", "the 15 mm pipe tee", "the dia 15 tee",
+]
+
+test "the tee is refused once a branch has a run, even if that branch has been left" {
+  before =
+    each(",", "\n", ", up 1 then", ", up to", ", back, north 1,", ", back, north,", ", back, 1 m")
+  expect understood("north 2 m in 22, branch left 1 m{before} {each(the_tee)}, down 1 m")
+    .contains(already_has_a_tee)
+}
+
+test "the tee is read like a tee if it's the first, ends a whole run or follows back" {
+  before = each(
+    "north 2 m in 22,",
+    "north 2 m in 22, branch left 1, back, off",
+    "north 2 m in 22, branch left 1, back to the tee\nreduce to 18, go to",
+    "north 2 m in 22, branch left 1, branch up 1, back, back at the tee, on",
+    "north 2 m in 22, branch left 1 to",
+  )
+
+  tee = each("tee", "branch", "15 mm tee")
+  expect read("{before} the {tee}, down 1").runs == read("{before} a {tee}, down 1").runs
+}
+
+test "the is only about the tee if nothing but a size comes between" {
+  branch = each("to the left a branch in 15,", "run the 15 mm pipe off a branch left")
+  expect understood("north 2 m in 22, branch left 1, {branch} 2 m")
+    == "0 north 2000/22, 1+ west 1000/22, 2+ south 2000/15"
+  expect understood("north 2 m in 22, branch left 1, the 2 m branch left")
+    == "0 north 2000/22, 1+ west 1000/22, 2+ south 2000/22"
 }
 
 test "back ends what came before it, whatever break follows" {

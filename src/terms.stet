@@ -5,28 +5,38 @@ import ./speech { Quantity, Unclear, Unit, Words }
 
 pub type Way = toward(Direction) | left | right | straight
 
+// How a tee or a branch was spoken of.
+pub data Mention {
+  is_definite: Bool = false,  // "The" came before it, with at most a size between.
+}
+
 pub type Term =
   | length(Quantity)
   | diameter(Mm)
   | way(Way)
-  | branch
+  | branch(Mention)
   | to
-  | to_branch  // "to a tee", which ends the run before it
+  | to_branch(Mention)  // "to a tee", which ends the run before it
   | back
   | back_to_main
   | pause  // A phrase may go on after this.
   | stop
 
 pub fn read_line(line: Str) -> List<Term> {
-  var words = Words(line), terms = List<Term>()
+  var words = Words(line), terms = List<Term>(), is_after_the = false
   while not words.is_done() {
     // This has to come before the quantity, which may be the tee's size.
-    branch: Term = if is_after_to_a(words) { :to_branch } else { :branch }
+    mention = Mention { is_definite: is_after_the }
+    branch: Term = if is_after_to_a(words) { :to_branch(mention) } else { :branch(mention) }
+    is_after_the = words.peek() == "the"
     if words.quantity() is some(quantity) {
       if quantity.unit is none | some(:mm) and (words.accept("branch") or words.accept("tee")) {
         terms.extend([branch, diameter(quantity)])
+      } else if words.accept("pipe") {
+        terms.push(diameter(quantity))
+        is_after_the = mention.is_definite
       } else {
-        terms.push(if words.accept("pipe") { diameter(quantity) } else { :length(quantity) })
+        terms.push(:length(quantity))
       }
 
       continue
@@ -34,7 +44,10 @@ pub fn read_line(line: Str) -> List<Term> {
 
     word = words.next()
     match word {
-      "in" | "of" | "diameter" | "dia" => terms.push(diameter_after(word, edit words))
+      "in" | "of" | "diameter" | "dia" => {
+        terms.push(diameter_after(word, edit words))
+        is_after_the = mention.is_definite
+      }
       "reduce" | "increase" | "change" => {
         _ = words.accept("to")
         terms.extend([:stop, diameter_after(word, edit words)])
