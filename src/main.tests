@@ -341,3 +341,28 @@ test "the tee can still be the first, end a run or follow back" with scenarios {
         """)
   })
 }
+
+test "a tee and its branch are one tee" with scenarios {
+  with_tool(() => {
+    expect lists_for(
+      "22 mm pipe, north 2 m to a tee, branch left 600 mm, back, straight on 1 m to a tee, then the 15 mm branch right 400 mm"
+    )
+      == printed("""
+        Pipe run sketch
+
+        Cut list (mm)
+        Run  Dia  Way    Stated  From          Enters  Allow  To            Enters  Allow   Cut
+          1   22  north    2000  open               -      0  A: T22            16     13  1987
+          2   22  west      600  A: T22            16     13  open               -      0   587
+          3   22  north    1000  A: T22            16     13  B: T22-22-15      16      9   978
+          4   15  east      400  B: T22-22-15      11     13  open               -      0   387
+
+        Picking list
+        Quantity  Code       Description
+               1  T22        Copper tee 22
+               1  T22-22-15  Copper reducing tee 22 x 22 x 15
+          387 mm  pipe       15 mm pipe, in 1 piece
+         3552 mm  pipe       22 mm pipe, in 3 pieces
+        """)
+  })
+}
