@@ -423,6 +423,40 @@ test "the is only about the tee if nothing but a size comes between" {
     == "0 north 2000/22, 1+ west 1000/22, 2+ south 2000/22"
 }
 
+test "a tee and then its branch are one tee, however they're linked" {
+  before = each(
+    "north 2 m in 22 to a",
+    "north 2 m in 22, branch left 1, a",
+    "north 2 m in 22, branch left 1, back, off the",
+  )
+
+  (tee_size, branch_size) = each(("", ""), ("15 mm", ""), ("", "15 mm"))
+  expected = read("{before} {tee_size} {branch_size} tee, up 1 m").runs
+  for link in links() {
+    runs = read("{before} {tee_size} tee{link} {branch_size} branch up 1 m").runs
+    expect runs.map(run => Run { ..run, line: 1 }) == expected
+  }
+}
+
+test "a tee or a branch is said once for a run, or is refused as said twice" {
+  before = each("north 2 m in 22,", "north 2 m in 22, branch left 1, up 1,")
+  (half, rest) = each(("", "down 1 m"), ("down", "1 m"), ("1 m", "down"))
+  first = each("tee", "branch")
+  others = each("tee", "branch", "tee, branch", "branch, tee", "branch, branch")
+  heard = understood("{before} a {first} {half}, {each("", "a", "the")} {others} {rest}")
+  if first == "tee" and others == "branch" and half == "" {
+    expect heard == understood("{before} a tee, down 1 m")
+  } else {
+    expect heard.contains("was said twice")
+  }
+}
+
+test "a tee and its branch can't both have a size" {
+  branch = each("a 15 mm branch", "the 18 branch", "branch in 18")
+  expect understood("north 2 m in 22 to a 15 mm tee, {branch} left 1 m")
+    == "1: one run has two diameters"
+}
+
 test "back ends what came before it, whatever break follows" {
   link = each(",", " and")
   next = each("", "18 mm pipe,")
