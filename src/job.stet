@@ -2,7 +2,7 @@
 import ./cutting { Mm }
 import ./space { Direction, Point }
 import ./speech { Quantity, Unclear, Unit }
-import ./terms { Mention, Term, Way }
+import ./terms { Mention, Noun, Term, Way }
 
 // Runs meet at nodes. Node 0 is where the job starts, and the run at index i ends at node i + 1.
 pub data Run {
@@ -97,9 +97,13 @@ data Phrase {
   length: Mm? = none,
   diameter: Mm? = none,
   is_branch: Bool = false,
+  has_only_tee: Bool = false,  // It's a branch by the word "tee", and "branch" hasn't been said.
   is_back: Bool = false,
   was_half_at_to: Bool = false,  // It had just one of its way and its length at the last "to".
 }
+
+fn Phrase.is_before_run(self) -> Bool { @way is none and @length is none }
+fn Phrase.is_whole_run(self) -> Bool { @way is not none and @length is not none }
 
 data Walk {
   runs: List<Run> = [],
@@ -122,7 +126,7 @@ spec fn has_kind_of(phrase: Phrase, term: Term) -> Bool {
     :length(_) => phrase.length is not none
     :diameter(_) => phrase.diameter is not none
     :way(_) => phrase.way is not none
-    :branch(_) => phrase.is_branch
+    :branch(mention) => phrase.is_branch and (mention.noun is :tee or not phrase.has_only_tee)
     :back | :back_to_main => phrase.is_back
     :to | :to_branch(_) | :pause | :stop => false
   }
@@ -158,7 +162,7 @@ fn Walk.hear(edit self, term: Term) {
     }
     :branch(mention) => {
       @check_is_no_earlier_tee(mention)
-      @start_branch()
+      @start_branch(mention.noun)
     }
     :to => @phrase.was_half_at_to = (@phrase.way is none) != (@phrase.length is none)
     :to_branch(mention) => {
@@ -167,7 +171,7 @@ fn Walk.hear(edit self, term: Term) {
 
       // "Back to a tee" doesn't ask for a new one, so it's left to be refused.
       if not @phrase.is_back { @stop() }
-      @start_branch()
+      @start_branch(mention.noun)
     }
     :back | :back_to_main => {
       @check_sized_branch_has_length()
@@ -190,8 +194,7 @@ fn Walk.check_is_no_earlier_tee(self, mention: Mention) {
   if not mention.is_definite or @phrase.is_branch or @phrase.is_back { return }
 
   // A whole run leads to a new tee, and "back" has led to an old one.
-  if @phrase.way is not none and @phrase.length is not none { return }
-  if @phrase.way is none and @phrase.length is none and @place.node < @runs.size { return }
+  if @phrase.is_whole_run() or (@phrase.is_before_run() and @place.node < @runs.size) { return }
 
   if @runs.any(run => run.is_branch) {
     fail unclear(
@@ -201,16 +204,25 @@ fn Walk.check_is_no_earlier_tee(self, mention: Mention) {
 }
 
 // Puts a tee at the start of the run that's being said.
-fn Walk.start_branch(edit self) {
-  if @phrase.way is not none and @phrase.length is not none {
+fn Walk.start_branch(edit self, noun: Noun) {
+  if @phrase.is_whole_run() {
     fail unclear(
       `a tee could be at either end of this run: say "east 1 m to a tee" for the far end, or "a tee, east 1 m" for the start`
     )
   }
 
   @check_no_half_run_goes_to_tee()
-  if @phrase.is_branch { fail unclear("a branch needs a direction and a length") }
+
+  // In "a tee, branch left 600 mm", the branch is that tee's.
+  is_tees_own = noun is :branch and @phrase.has_only_tee and @phrase.is_before_run()
+  if @phrase.is_branch and not is_tees_own {
+    fail unclear(
+      `"tee" or "branch" was said twice for one run: say it once, as in "a tee, left 600 mm"`
+    )
+  }
+
   @phrase.is_branch = true
+  @phrase.has_only_tee = noun is :tee
 }
 
 // In "east to tee, 1 m", the tee is at the far end of a run that isn't complete.

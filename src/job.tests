@@ -114,7 +114,7 @@ test "what's incomplete or has two meanings is refused" {
     ("branch up 1, back down 1", `"back" returns to the last tee`),
     ("back", "there's no tee to go back to"),
     ("branch", "a branch needs a direction and a length"),
-    ("branch, branch up 1", "a branch needs a direction and a length"),
+    ("branch, branch up 1", `"tee" or "branch" was said twice`),
   )
 
   expect understood("north 1 m in 22\n{said}").starts_with("2: {message}")
@@ -193,7 +193,12 @@ fn Script.say_run(edit self, edit rng: random.Rng, walker: Walker, is_branch: Bo
   (said_length, length) = @drawn_length(edit rng)
   is_sized = rng.chance(0.3)
   diameter = if is_sized { rng.between(10, 99) } else { walker.diameter }
-  tee = if is_branch { any_of(edit rng, ["branch ", "a tee, ", "to a tee "]) } else { "" }
+  tee = if is_branch {
+    any_of(edit rng, ["branch ", "a tee, ", "to a tee ", "a tee, the branch "])
+  } else {
+    ""
+  }
+
   @phrases.push("{tee}{way} {said_length}{if is_sized { " in {diameter} mm" } else { "" }}")
   @runs.push(Run { from: walker.node, direction, length, diameter, is_branch })
   turns = compass.find(direction) else walker.turns
@@ -362,7 +367,10 @@ fn expect_alike(wording: Str, other: Str) {
   }
 }
 
-test "to a tee is always read as then a tee" { expect_alike(each(to_a_tee), ", then a tee") }
+test "to a tee is always read as then a tee" {
+  wording = each(to_a_tee)
+  expect_alike(wording, if wording.ends_with("tee") { ", then a tee" } else { ", then a branch" })
+}
 
 // The nodes that have a tee, or none if the job is refused.
 fn tees_of(text: Str) -> Set<Size>? {

@@ -5,8 +5,11 @@ import ./speech { Quantity, Unclear, Unit, Words }
 
 pub type Way = toward(Direction) | left | right | straight
 
+pub type Noun = tee | branch
+
 // How a tee or a branch was spoken of.
 pub data Mention {
+  noun: Noun,
   is_definite: Bool = false,  // "The" came before it, with at most a size between.
 }
 
@@ -25,16 +28,17 @@ pub type Term =
 pub fn read_line(line: Str) -> List<Term> {
   var words = Words(line), terms = List<Term>(), is_after_the = false
   while not words.is_done() {
-    // This has to come before the quantity, which may be the tee's size.
-    mention = Mention { is_definite: is_after_the }
-    branch: Term = if is_after_to_a(words) { :to_branch(mention) } else { :branch(mention) }
+    // These have to come before the quantity, which may be the tee's size.
+    is_definite = is_after_the
+    ends_run = is_after_to_a(words)
     is_after_the = words.peek() == "the"
     if words.quantity() is some(quantity) {
-      if quantity.unit is none | some(:mm) and (words.accept("branch") or words.accept("tee")) {
-        terms.extend([branch, diameter(quantity)])
+      if quantity.unit is none | some(:mm) and Noun.from_name(words.peek()) is some(noun) {
+        _ = words.next()
+        terms.extend([branch(Mention { noun, is_definite }, ends_run), diameter(quantity)])
       } else if words.accept("pipe") {
         terms.push(diameter(quantity))
-        is_after_the = mention.is_definite
+        is_after_the = is_definite
       } else {
         terms.push(:length(quantity))
       }
@@ -46,7 +50,7 @@ pub fn read_line(line: Str) -> List<Term> {
     match word {
       "in" | "of" | "diameter" | "dia" => {
         terms.push(diameter_after(word, edit words))
-        is_after_the = mention.is_definite
+        is_after_the = is_definite
       }
       "reduce" | "increase" | "change" => {
         _ = words.accept("to")
@@ -66,7 +70,8 @@ pub fn read_line(line: Str) -> List<Term> {
       }
       "left" => terms.push(:way(:left))
       "right" => terms.push(:way(:right))
-      "branch" | "tee" => terms.push(branch)
+      "tee" => terms.push(branch(Mention { noun: :tee, is_definite }, ends_run))
+      "branch" => terms.push(branch(Mention { noun: :branch, is_definite }, ends_run))
       "," | "and" => terms.push(:pause)
       "then" | ";" | "." => terms.push(:stop)
       "to" => terms.push(:to)
@@ -86,6 +91,10 @@ pub fn read_line(line: Str) -> List<Term> {
 fn is_after_to_a(words: Words) -> Bool {
   (words.peek_back(2) == "to" and words.peek_back(1) is "a" | "the")
     or (words.peek_back(1) == "to" and words.peek() == "a")
+}
+
+fn branch(mention: Mention, ends_run: Bool) -> Term {
+  if ends_run { :to_branch(mention) } else { :branch(mention) }
 }
 
 fn diameter_after(word: Str, edit words: Words) -> Term {

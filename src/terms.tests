@@ -9,7 +9,7 @@ test "filler words are dropped" {
     :length(Quantity { amount: 1, unit: none }),
     :pause,
     :stop,
-    :branch(Mention {}),
+    :branch(Mention { noun: :branch }),
     :to,
     :way(:left),
     :stop,
