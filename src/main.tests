@@ -366,3 +366,38 @@ test "a tee and its branch are one tee" with scenarios {
         """)
   })
 }
+
+test "a diameter that no run takes is refused" with scenarios {
+  next = each("up 1 m in 22", "branch left 1 m in 22")
+  with_tool(() => {
+    expect lists_for("north 2 m in 22, reduce to 15, {next}") == refused(
+      "line 1 of the job: a diameter of 15 mm was given on line 1, but no run has taken it"
+    )
+  })
+}
+
+test "the main's diameter waits at the tee for a branch with its own" with scenarios {
+  with_tool(() => {
+    expect lists_for(
+      "north 2 m in 22, reduce to 15, branch left 1 m in 22, back, north 1 m, increase to 22, up 500 mm"
+    )
+      == printed("""
+        Pipe run sketch
+
+        Cut list (mm)
+        Run  Dia  Way    Stated  From             Enters  Allow  To         Enters  Allow   Cut
+          1   22  north    2000  open                  -      0  A: T22         16     13  1987
+          2   22  west     1000  A: T22               16     13  open            -      0   987
+          3   15  north    1000  A: T22 + B22-15      11     34  B: E22-15      11     12   954
+          4   22  up        500  B: E22-15            16     10  open            -      0   490
+
+        Picking list
+        Quantity  Code    Description
+               1  B22-15  Copper fitting reducer 22 x 15
+               1  E22-15  Copper reducing elbow 22 x 15
+               1  T22     Copper tee 22
+          954 mm  pipe    15 mm pipe, in 1 piece
+         3464 mm  pipe    22 mm pipe, in 3 pieces
+        """)
+  })
+}
