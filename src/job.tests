@@ -514,6 +514,114 @@ test "a tee with a size has to be at a clear end of its run too" {
     .starts_with(`1: a run needs its direction and its length before "to a tee"`)
 }
 
+// A phrase, with the diameter that's said in it.
+type Saying = alone(Mm) | run(Mm?) | branch(Mm?) | back
+
+fn Saying.words(self) -> Text {
+  match self {
+    :alone(diameter) => "change to {diameter}"
+    :run(some(diameter)) => "up 1 m in {diameter}"
+    :run(none) => "up 1 m"
+    :branch(some(diameter)) => "a {diameter} mm branch, east 1 m"
+    :branch(none) => "branch east 1 m"
+    :back => "back"
+  }
+}
+
+// Every list of up to this many phrases that never goes back without a tee.
+fn jobs_up_to(size: Size) -> List<List<Saying>> {
+  if size == 0 { return [[]] }
+  sayings: List<Saying> = [
+    :alone(15),
+    :alone(22),
+    :run(none),
+    :run(15),
+    :run(22),
+    :branch(none),
+    :branch(15),
+    :branch(22),
+    :back,
+  ]
+
+  var jobs: List<List<Saying>> = [[]]
+  for said in jobs_up_to(size - 1) {
+    has_tee = said.count(own => own is :branch(_)) > said.count(own => own is :back)
+    for next in sayings {
+      if has_tee or next is not :back { jobs.push(said + [next]) }
+    }
+  }
+
+  jobs
+}
+
+// Whether a run takes a diameter that was said on its own, by looking ahead from there.
+fn is_taken(diameter: Mm, later: [Saying]) -> Bool {
+  var depth = 0
+  for at, saying in later {
+    match saying {
+      :branch(size) if depth == 0 and (size else diameter) == diameter => return true
+      :branch(_) => depth += 1
+      :back if depth > 0 => depth -= 1
+      :back => return false
+      :run(size) => if depth == 0 { return (size else diameter) == diameter }
+      :alone(other) => if depth == 0 and (other != diameter or at == 0) { return false }
+    }
+  }
+
+  false
+}
+
+test "a job is refused just when a diameter isn't taken, and that diameter is named" {
+  for said in jobs_up_to(5) {
+    heard = understood((["north 2 m in 28"] + said.map(saying => saying.words())).join("\n"))
+    var complaints = List<Text>()
+    for at, saying in said {
+      if saying is :alone(diameter) and not is_taken(diameter, said[at + 1..]) {
+        complaints.push("a diameter of {diameter} mm was given on line {at + 2}")
+      }
+    }
+
+    if complaints.is_empty() {
+      expect heard.starts_with("0 north 2000/28")
+    } else {
+      expect complaints.any(complaint => heard.contains(complaint))
+    }
+  }
+}
+
+test "every diameter that's said is on the sheet, or the job is refused" (seed: u64) {
+  wordings = [
+    "change to #",
+    "change to #,",
+    "then # mm pipe,",
+    "in #",
+    "a # mm branch",
+    "to a # tee",
+    "up 1 m,",
+    "up 1 m,",
+    "up 1 m in #,",
+    "branch east 1 m,",
+    "branch east 1 m in #,",
+    "back,",
+    "back, off the tee,",
+    "to a tee,",
+    "\n",
+  ]
+
+  var rng = random.new(seed)
+  for _ in 0..100 {
+    var text = "north 2 m in 22,", said = List<Int>()
+    for diameter in 30..rng.between(31, 38) {
+      wording = any_of(edit rng, wordings)
+      if wording.contains("#") { said.push(diameter) }
+      text.add(" {wording.replace("#", "{diameter}")}")
+    }
+
+    runs = runs_of(text) else continue
+    expect said.all(diameter => runs.any(run => run.diameter == diameter))
+  }
+}
+
 const vocabulary = "north up left straight branch tee the back then , and a half one twenty hundred point 1.5 22 m mm in pipe reduce to é . - # \n"
 
 test "any jumble of words is read or refused" (picks: List<u8>) {
