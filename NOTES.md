@@ -14,8 +14,7 @@
   with "branch" on the next.
 - **Where is the tee in "east, a tee, 1 m"?** Today it's at the start of the east run, as in "to the
   left, a branch, 600 mm". Both could be refused, as "east to a tee, 1 m" is.
-- **Should diameters that disagree be refused?** Today the last one wins. So "reduce to 15, up 1 m in
-  22" has nothing in 15, and "reduce to 28" makes a 22 mm pipe larger.
+- **Should "reduce to 28" be refused on a 22 mm pipe?** Today it makes the pipe larger.
 
 ## Rules that must always hold
 1. Every pipe end meets a fitting of its own size, or is marked open.
@@ -27,6 +26,7 @@
 7. A job gives the same sheet whether I say "to a tee" or ", then a tee", and whether I say
    "a 15 mm branch" or "a branch in 15".
 8. Saying "on the branch" or "off the tee" of one that's already there never adds a tee.
+9. Every diameter that I say is taken by a run, or the job is refused.
 
 ## Other rules
 - A bare number, as in "up one", takes the unit of the length before it. The clerk is asked to say the
@@ -55,6 +55,11 @@
 - A diameter on its own, after a run and a comma, is refused, since it could belong to either run.
   So is a comma between digits, and a point that could start a number or end a sentence, as in
   "then.5 m" or "...5 m".
+- A run takes a diameter that was said on its own if it has that diameter, even as a branch's own size.
+- A diameter on its own is refused if it's said twice with no run between, even if it's the same. One
+  that waits at a tee may be said again after `back`.
+- A diameter that no run takes is refused at the line where it's replaced or left behind, or where the
+  job ends. The message also gives the line where it was said.
 - A line of the job ends at a line feed, a carriage return or both, and at any other forced break,
   such as a form feed or a word processor's soft line break.
 - A length is never rounded: a fraction of a millimeter is refused. So is any measurement over

@@ -1,7 +1,9 @@
 import random
 import ./space { Direction }
 
-fn clashes(text: Str) -> List<(Int, Int)> { find(job.read("22 mm pipe, {text}").runs) }
+fn clashes(text: Str, diameter: Str = "22 mm") -> List<(Int, Int)> {
+  find(job.read("{diameter} pipe, {text}").runs)
+}
 
 test "pipes that are joined don't collide" {
   expect clashes("north 1 m, branch left 1, back, branch right 1, up 1").is_empty()
@@ -28,8 +30,8 @@ test "a pipe that hits several names the first" {
 
 test "the largest measurements don't overflow" {
   far = "1000000 m"
-  expect clashes("north {far} in {far}, east 700000 m, up 700000 m, south {far}").has((0, 3))
-  expect not clashes("north {far} in {far}, east 710000 m, up 710000 m, south {far}").has((0, 3))
+  expect clashes("north {far}, east 700000 m, up 700000 m, south {far}", far).has((0, 3))
+  expect not clashes("north {far}, east 710000 m, up 710000 m, south {far}", far).has((0, 3))
 }
 
 // Every whole millimeter of each run's center line, from its start to its end.

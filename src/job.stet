@@ -89,7 +89,11 @@ data Place {
   node: Size = 0,
   facing: Direction? = none,  // the last direction that wasn't up or down
   diameter: Mm? = none,
+  untaken: Untaken? = none,
 }
+
+// A diameter that was said on its own, and that no run has taken yet.
+data Untaken { diameter: Mm, line: Int }
 
 // What's been said so far about the next run.
 data Phrase {
@@ -111,9 +115,9 @@ data Walk {
   place: Place = Place {},
   tees: List<Place> = [],  // where "back" returns to
   phrase: Phrase = Phrase {},
-  unit: Unit? = none,         // of the last length
-  follows_run: Bool = false,  // Only a pause has come since the last run.
-  is_diameter_unused: Bool = false,
+  unit: Unit? = none,              // of the last length
+  follows_run: Bool = false,       // Only a pause has come since the last run.
+  follows_diameter: Bool = false,  // No run has come since a diameter was said on its own.
 }
 
 fn unclear(message: Str) -> Unclear { Unclear { message } }
@@ -149,7 +153,10 @@ fn Walk.hear(edit self, term: Term) {
       @phrase.length = terms.millimeters(quantity.amount, unit)
     }
     :diameter(diameter) => {
-      if @phrase.diameter is not none { fail unclear("one run has two diameters") }
+      if @phrase.diameter is some(first) {
+        fail unclear("one run has two diameters, {first} mm and {diameter} mm")
+      }
+
       @phrase.diameter = diameter
     }
     :way(way) => {
@@ -272,7 +279,7 @@ fn Walk.end_phrase(edit self) {
   phrase = @phrase
   if phrase.is_back {
     if phrase != (Phrase { is_back: true }) { fail unclear(back_is_not_alone) }
-    @check_diameter_was_used()
+    @place.check_diameter_was_taken()
     @place = @tees.pop() else fail unclear("there's no tee to go back to")
     @follows_run = false
   } else if phrase.way is some(way) and phrase.length is some(length) {
@@ -282,9 +289,11 @@ fn Walk.end_phrase(edit self) {
       fail unclear("which run is in {diameter} mm? Say it within that run, or say \"reduce to\"")
     }
 
-    @check_diameter_was_used()
+    // One that has waited at a tee isn't replaced by being said again.
+    if @follows_diameter or @place.diameter != diameter { @place.check_diameter_was_taken() }
     @place.diameter = diameter
-    @is_diameter_unused = true
+    @place.untaken = Untaken { diameter, line: @line }
+    @follows_diameter = true
   } else {
     return
   }
@@ -313,16 +322,27 @@ fn Walk.add_run(edit self, way: Way, length: Mm) {
 
   // A branch keeps the place that it left, with the main's diameter and facing.
   claim if succeeds {
-    @tees == if (old @phrase).is_branch { old @tees + [old @place] } else { old @tees }
+    if (old @phrase).is_branch {
+      @tees.last() is some(tee)
+        and @tees == old @tees + [tee]
+        and tee == Place { ..old @place, untaken: tee.untaken }
+    } else {
+      @tees == old @tees
+    }
   }
 
   direction = @direction(way)
   diameter = @phrase.diameter
     else @place.diameter
     else fail unclear(`the first run needs a diameter, as in "22 mm pipe"`)
+  if @place.diameter == diameter { @place.untaken = none }
   if @phrase.is_branch {
     if @runs.is_empty() { fail unclear("a branch needs a run to come off") }
+
+    // If the branch has a size of its own, the main's diameter waits at the tee.
     @tees.push(@place)
+  } else {
+    @place.check_diameter_was_taken()
   }
 
   @runs.push(Run {
@@ -337,7 +357,7 @@ fn Walk.add_run(edit self, way: Way, length: Mm) {
   facing = if direction is :up | :down { @place.facing } else { direction }
   @place = Place { node: @runs.size, facing, diameter }
   @follows_run = true
-  @is_diameter_unused = false
+  @follows_diameter = false
 }
 
 // Whether that's where this way leads, from where the walk has got to.
@@ -378,14 +398,16 @@ fn Walk.check_sized_branch_has_length(self) {
   }
 }
 
-fn Walk.check_diameter_was_used(self) {
-  if @is_diameter_unused {
-    fail unclear("a diameter was given, but no run comes after it")
-  }
+fn Place.check_diameter_was_taken(self) {
+  untaken = @untaken else return
+  fail unclear(
+    "a diameter of {untaken.diameter} mm was given on line {untaken.line}, but no run has taken it"
+  )
 }
 
 fn Walk.finish(self) {
   if @phrase.is_branch { fail unclear("a branch needs a direction and a length") }
+  for tee in @tees { tee.check_diameter_was_taken() }
+  @place.check_diameter_was_taken()
   if @runs.is_empty() { fail unclear("the job has no runs") }
-  @check_diameter_was_used()
 }

@@ -109,8 +109,8 @@ test "what's incomplete or has two meanings is refused" {
     ("15 mm up 1 m", "one run has two lengths"),
     ("up 1 in 15 of 22", "one run has two diameters"),
     ("up 1, 15 mm pipe, east 1", "which run is in 15 mm?"),
-    ("reduce to 15", "a diameter was given, but no run comes after it"),
-    ("branch up 1, reduce to 15, back, north 1", "a diameter was given, but no run comes after it"),
+    ("reduce to 15", "a diameter of 15 mm was given on line 2, but no run has taken it"),
+    ("branch up 1, reduce to 15, back, north 1", "a diameter of 15 mm was given on line 2"),
     ("branch up 1, back down 1", `"back" returns to the last tee`),
     ("back", "there's no tee to go back to"),
     ("branch", "a branch needs a direction and a length"),
@@ -122,6 +122,8 @@ test "what's incomplete or has two meanings is refused" {
 
 test "the first run has nothing to go by" {
   expect understood("") == "1: the job has no runs"
+  expect understood("22 mm pipe{each("", ", north 1 m in 15")}")
+    .starts_with("1: a diameter of 22 mm was given")
   expect understood("north 1 m") == `1: the first run needs a diameter, as in "22 mm pipe"`
   expect understood("branch up 1 m in 15") == "1: a branch needs a run to come off"
   expect understood(each("straight 1 m in 15", "up 1 m in 15, left 1"))
@@ -186,12 +188,18 @@ fn Script.drawn_length(edit self, edit rng: random.Rng) -> (Text, Mm) {
 }
 
 // Returns the walker at the far end of the run.
-fn Script.say_run(edit self, edit rng: random.Rng, walker: Walker, is_branch: Bool) -> Walker {
+fn Script.say_run(
+  edit self,
+  edit rng: random.Rng,
+  walker: Walker,
+  is_branch: Bool,
+  may_have_size: Bool = true,
+) -> Walker {
   (way, meant) = drawn_way(edit rng, walker)
   if meant is none { @is_lost = true }
   direction = meant else :up
   (said_length, length) = @drawn_length(edit rng)
-  is_sized = rng.chance(0.3)
+  is_sized = may_have_size and rng.chance(0.3)
   diameter = if is_sized { rng.between(10, 99) } else { walker.diameter }
   tee = if is_branch {
     any_of(edit rng, ["branch ", "a tee, ", "to a tee ", "a tee, the branch "])
@@ -208,19 +216,24 @@ fn Script.say_run(edit self, edit rng: random.Rng, walker: Walker, is_branch: Bo
 // A branch is said by a call of its own, so there's no list of tees to get wrong. The walker simply
 // waits at the tee until that call returns.
 fn Script.say_pipe(edit self, edit rng: random.Rng, start: Walker, depth: Int) {
-  var walker = @say_run(edit rng, start, depth > 0)
+  var walker = @say_run(edit rng, start, depth > 0, may_have_size: depth > 0)
   for _ in 0..rng.below(6 - depth) {
-    if rng.chance(0.2) {
+    has_new_diameter = rng.chance(0.2)
+    if has_new_diameter {
       walker.diameter = rng.between(10, 99)
       @phrases.push("reduce to {walker.diameter}")
     }
 
-    if rng.chance(0.4) {
+    has_branch = rng.chance(0.4)
+    if has_branch {
       @say_pipe(edit rng, walker, depth + 1)
       last = if depth == 0 { "back on the main" } else { "back at the tee" }
       @phrases.push(any_of(edit rng, ["back", "back to the tee", last]))
-    } else {
-      walker = @say_run(edit rng, walker, false)
+    }
+
+    // A run has to take a new diameter.
+    if has_new_diameter or not has_branch {
+      walker = @say_run(edit rng, walker, false, may_have_size: not has_new_diameter)
     }
   }
 }
@@ -420,7 +433,8 @@ test "the tee is read like a tee if it's the first, ends a whole run or follows 
   )
 
   tee = each("tee", "branch", "15 mm tee")
-  expect read("{before} the {tee}, down 1").runs == read("{before} a {tee}, down 1").runs
+  after = "down 1, back, north 1"
+  expect read("{before} the {tee}, {after}").runs == read("{before} a {tee}, {after}").runs
 }
 
 test "the is only about the tee if nothing but a size comes between" {
@@ -460,9 +474,9 @@ test "a tee or a branch is said once for a run, or is refused as said twice" {
 }
 
 test "a tee and its branch can't both have a size" {
-  branch = each("a 15 mm branch", "the 18 branch", "branch in 18")
+  (branch, size) = each(("a 15 mm branch", 15), ("the 18 branch", 18), ("branch in 18", 18))
   expect understood("north 2 m in 22 to a 15 mm tee, {branch} left 1 m")
-    == "1: one run has two diameters"
+    == "1: one run has two diameters, 15 mm and {size} mm"
 }
 
 test "back ends what came before it, whatever break follows" {
