@@ -401,3 +401,11 @@ test "the main's diameter waits at the tee for a branch with its own" with scena
         """)
   })
 }
+
+test "reduce doesn't enlarge the pipe" with scenarios {
+  with_tool(() => {
+    expect lists_for("north 2 m in 15, reduce to 22, up 1 m") == refused(
+      `line 1 of the job: "reduce to 22" would make the 15 mm pipe larger: if that's meant, say "change to 22"`
+    )
+  })
+}
