@@ -636,6 +636,34 @@ test "every diameter that's said is on the sheet, or the job is refused" (seed: 
   }
 }
 
+test "reduce and increase are read like change, unless they go the wrong way" {
+  // In each of these, 22 mm is the diameter that holds.
+  before = each(
+    "north 2 m in 22",
+    "north 2 m in 15, up 1 in 22,",
+    "north 2 m in 28, change to 22, up 1 then",
+    "north 2 m in 28, a 22 mm branch left 1,",
+    "north 2 m in 22, a 28 mm branch left 1, back",
+    "north 2 m in 22, a 15 mm branch left 1, back,",
+    "north 2 m in 22 to a tee,",
+    "north 2 m in 28, change to 22, a 28 mm branch left 1, back, off the tee up 1, back,",
+  )
+
+  word = each("reduce", "increase")
+  diameter = each(15, 21, 22, 23, 28)
+  after = "{each("to", "")} {diameter}{each(",", "", " mm pipe then")} east 1 m"
+  heard = understood("{before} {word} {after}")
+  if (word == "reduce" and diameter > 22) or (word == "increase" and diameter < 22) {
+    expect heard.starts_with("1: \"{word} to {diameter}\" would make the 22 mm pipe")
+  } else {
+    expect heard == understood("{before} change {after}")
+  }
+}
+
+test "a job's first diameter may be said with any word" {
+  expect understood("{each("reduce", "increase", "change")} to 22, north 2 m") == "0 north 2000/22"
+}
+
 const vocabulary = "north up left straight branch tee the back then , and a half one twenty hundred point 1.5 22 m mm in pipe reduce to é . - # \n"
 
 test "any jumble of words is read or refused" (picks: List<u8>) {
