@@ -14,7 +14,6 @@
   with "branch" on the next.
 - **Where is the tee in "east, a tee, 1 m"?** Today it's at the start of the east run, as in "to the
   left, a branch, 600 mm". Both could be refused, as "east to a tee, 1 m" is.
-- **Should "reduce to 28" be refused on a 22 mm pipe?** Today it makes the pipe larger.
 
 ## Rules that must always hold
 1. Every pipe end meets a fitting of its own size, or is marked open.
@@ -60,6 +59,8 @@
   that waits at a tee may be said again after `back`.
 - A diameter that no run takes is refused at the line where it's replaced or left behind, or where the
   job ends. The message also gives the line where it was said.
+- Between "a tee" and its run, `reduce to` and `increase to` size the branch, and are judged against the
+  main's diameter.
 - A line of the job ends at a line feed, a carriage return or both, and at any other forced break,
   such as a form feed or a word processor's soft line break.
 - A length is never rounded: a fraction of a millimeter is refused. So is any measurement over

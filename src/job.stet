@@ -109,6 +109,14 @@ data Phrase {
 fn Phrase.is_before_run(self) -> Bool { @way is none and @length is none }
 fn Phrase.is_whole_run(self) -> Bool { @way is not none and @length is not none }
 
+fn Phrase.add_diameter(edit self, diameter: Mm) {
+  if @diameter is some(first) {
+    fail unclear("one run has two diameters, {first} mm and {diameter} mm")
+  }
+
+  @diameter = diameter
+}
+
 data Walk {
   runs: List<Run> = [],
   line: Int = 1,
@@ -122,13 +130,20 @@ data Walk {
 
 fn unclear(message: Str) -> Unclear { Unclear { message } }
 
+fn goes_wrong_way(word: Str, diameter: Mm, held: Mm) -> Unclear {
+  change = if diameter > held { "larger" } else { "smaller" }
+  unclear(
+    "\"{word} to {diameter}\" would make the {held} mm pipe {change}: if that's meant, say \"change to {diameter}\""
+  )
+}
+
 const back_is_not_alone = `"back" returns to the last tee, and has to be said on its own`
 
 // Whether the phrase has what a term of this kind would add to it.
 spec fn has_kind_of(phrase: Phrase, term: Term) -> Bool {
   match term {
     :length(_) => phrase.length is not none
-    :diameter(_) => phrase.diameter is not none
+    :diameter(_) | :reduce_to(_) | :increase_to(_) => phrase.diameter is not none
     :way(_) => phrase.way is not none
     :branch(mention) => phrase.is_branch and (mention.noun is :tee or not phrase.has_only_tee)
     :back | :back_to_main => phrase.is_back
@@ -152,12 +167,20 @@ fn Walk.hear(edit self, term: Term) {
       @unit = unit
       @phrase.length = terms.millimeters(quantity.amount, unit)
     }
-    :diameter(diameter) => {
-      if @phrase.diameter is some(first) {
-        fail unclear("one run has two diameters, {first} mm and {diameter} mm")
+    :diameter(diameter) => @phrase.add_diameter(diameter)
+    :reduce_to(diameter) => {
+      if @place.diameter is some(held) and diameter > held {
+        fail goes_wrong_way("reduce", diameter, held)
       }
 
-      @phrase.diameter = diameter
+      @phrase.add_diameter(diameter)
+    }
+    :increase_to(diameter) => {
+      if @place.diameter is some(held) and diameter < held {
+        fail goes_wrong_way("increase", diameter, held)
+      }
+
+      @phrase.add_diameter(diameter)
     }
     :way(way) => {
       @check_sized_branch_has_length()

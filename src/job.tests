@@ -220,8 +220,10 @@ fn Script.say_pipe(edit self, edit rng: random.Rng, start: Walker, depth: Int) {
   for _ in 0..rng.below(6 - depth) {
     has_new_diameter = rng.chance(0.2)
     if has_new_diameter {
-      walker.diameter = rng.between(10, 99)
-      @phrases.push("reduce to {walker.diameter}")
+      diameter = rng.between(10, 99)
+      word = if diameter < walker.diameter { "reduce" } else { "increase" }
+      @phrases.push("{any_of(edit rng, [word, "change"])} to {diameter}")
+      walker.diameter = diameter
     }
 
     has_branch = rng.chance(0.4)

@@ -16,6 +16,8 @@ pub data Mention {
 pub type Term =
   | length(Quantity)
   | diameter(Mm)
+  | reduce_to(Mm)
+  | increase_to(Mm)
   | way(Way)
   | branch(Mention)
   | to
@@ -35,9 +37,9 @@ pub fn read_line(line: Str) -> List<Term> {
     if words.quantity() is some(quantity) {
       if quantity.unit is none | some(:mm) and Noun.from_name(words.peek()) is some(noun) {
         _ = words.next()
-        terms.extend([branch(Mention { noun, is_definite }, ends_run), diameter(quantity)])
+        terms.extend([branch(Mention { noun, is_definite }, ends_run), :diameter(size(quantity))])
       } else if words.accept("pipe") {
-        terms.push(diameter(quantity))
+        terms.push(:diameter(size(quantity)))
         is_after_the = is_definite
       } else {
         terms.push(:length(quantity))
@@ -49,12 +51,12 @@ pub fn read_line(line: Str) -> List<Term> {
     word = words.next()
     match word {
       "in" | "of" | "diameter" | "dia" => {
-        terms.push(diameter_after(word, edit words))
+        terms.push(:diameter(size_after(word, edit words)))
         is_after_the = is_definite
       }
       "reduce" | "increase" | "change" => {
         _ = words.accept("to")
-        terms.extend([:stop, diameter_after(word, edit words)])
+        terms.extend([:stop, resize(word, size_after(word, edit words))])
       }
       "straight" => {
         // In "straight up", it adds nothing.
@@ -97,15 +99,19 @@ fn branch(mention: Mention, ends_run: Bool) -> Term {
   if ends_run { :to_branch(mention) } else { :branch(mention) }
 }
 
-fn diameter_after(word: Str, edit words: Words) -> Term {
-  quantity = words.quantity() else fail Unclear { message: "\"{word}\" needs a diameter after it" }
-  _ = words.accept("pipe")
-  diameter(quantity)
+table resize(word: Str, diameter: Mm) -> Term {
+  "reduce"   | _ => :reduce_to(diameter)
+  "increase" | _ => :increase_to(diameter)
+  _          | _ => :diameter(diameter)
 }
 
-fn diameter(quantity: Quantity) -> Term {
-  :diameter(millimeters(quantity.amount, quantity.unit else :mm))
+fn size_after(word: Str, edit words: Words) -> Mm {
+  quantity = words.quantity() else fail Unclear { message: "\"{word}\" needs a diameter after it" }
+  _ = words.accept("pipe")
+  size(quantity)
 }
+
+fn size(quantity: Quantity) -> Mm { millimeters(quantity.amount, quantity.unit else :mm) }
 
 // Nothing is ever rounded.
 pub fn millimeters(amount: speech.Amount, unit: Unit) -> Mm {

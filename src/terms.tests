@@ -22,7 +22,9 @@ test "filler words are dropped" {
 test "a diameter is told from a length by the words around it" {
   expect read_line(each("22 mm pipe", "in 22", "of 22mm pipe", "dia 2.2 cm"))
     == [:diameter(22), :stop]
-  expect read_line("reduce to fifteen") == [:stop, :diameter(15), :stop]
+  expect read_line("reduce to fifteen") == [:stop, :reduce_to(15), :stop]
+  expect read_line("increase to 28") == [:stop, :increase_to(28), :stop]
+  expect read_line("change to 18") == [:stop, :diameter(18), :stop]
 }
 
 test "a word or a size that makes no sense is refused" {
