@@ -1,19 +1,9 @@
 # Notes
 
 ## Open questions about the spec
-- **Whose diameter is it in "reduce to 15 to a tee"?** It's the main's, as in "reduce to 15, then a
-  tee", so `back` returns to 15. Likewise "north 2 m, in 15 to a tee" is refused. Rule 7 asks for
-  this, though the ticket on tees only spoke of "to a tee" after a run's direction or length.
-- **Should a junction's parts be chosen to save a short run?** Today the lengths of the runs play no
-  part. With only `E,elbow,22,40x20,10`, "north 30 mm in 22, up 1 m" is flagged as too short, though
-  the elbow would fit if it were turned around.
-- **Should an open end count as flat in a collision?** Today it counts as rounded, which errs toward a
-  flag. So "north 2 m in 22, east 1, south 1, west 985 mm" collides, though it stops 4 mm short.
 - **Should "the left branch" and "the 2 m branch" be refused like "the branch"?** Today they ask for a
   new tee, since only a diameter is taken as "a size between". So does "the" at the end of one line
   with "branch" on the next.
-- **Where is the tee in "east, a tee, 1 m"?** Today it's at the start of the east run, as in "to the
-  left, a branch, 600 mm". Both could be refused, as "east to a tee, 1 m" is.
 
 ## Rules that must always hold
 1. Every pipe end meets a fitting of its own size, or is marked open.
@@ -39,7 +29,8 @@
   of both sockets. Fittings that just touch are allowed.
 - If the table has nothing for a junction, the job is refused, and the junction is named.
 - A junction gets the fewest parts, then the most compact ones, and then the table's earliest row.
-  Stock levels and prices play no part.
+  Stock levels, prices and the lengths of the runs play no part. So a run can be flagged as too short
+  though a lopsided elbow would fit if it were turned around.
 - The most compact parts reach least far from the fitting's center, added up over its outlets. So
   bushes that are hidden inside another part tie, however long they are.
 - In a tie, the fitting's row counts first, and it's only turned around if that's better. Then each
@@ -54,6 +45,7 @@
 - A diameter on its own, after a run and a comma, is refused, since it could belong to either run.
   So is a comma between digits, and a point that could start a number or end a sentence, as in
   "then.5 m" or "...5 m".
+- "Reduce to 15 to a tee" reduces the main, as "reduce to 15, then a tee" does, so `back` returns to 15.
 - A run takes a diameter that was said on its own if it has that diameter, even as a branch's own size.
 - A diameter on its own is refused if it's said twice with no run between, even if it's the same. One
   that waits at a tee may be said again after `back`.
@@ -66,7 +58,7 @@
 - A length is never rounded: a fraction of a millimeter is refused. So is any measurement over
   1,000 km, which keeps the sums from overflowing.
 - Two runs collide if they share no junction, and their center lines come closer than their radii add
-  up to. So a pipe's end counts as rounded, and the bodies of fittings aren't counted.
+  up to. So a pipe's end counts as rounded, even an open one, and the bodies of fittings aren't counted.
 - A run that collides keeps its cut length, and its flag names the first earlier run that it hits.
 - The picking list's pipe is the sum of the cut lengths, with nothing added for the saw or for waste.
   It leaves out runs that are too short, and says so.

@@ -19,6 +19,10 @@ test "pipes may touch, but no more" {
   expect clashes("north 2 m, east 1, up 21 mm, south 1 m, west 2").has((0, 4))
 }
 
+test "an open end counts as rounded" {
+  expect clashes("north 2 m, east 1, south 1, west 985 mm") == [(0, 3)]
+}
+
 test "pipes that lie side by side are as far apart as both gaps make them" {
   (east, up, is_hit) = each((15, 16, true), (16, 16, false))
   expect clashes("north 2 m, east {east} mm, up {up} mm, south 1 m").has((0, 3)) == is_hit

@@ -317,6 +317,17 @@ test "the direction or the length of a branch may come before the word" {
   expect understood("north 2 m in 22, {branch}") == "0 north 2000/22, 1+ west 2000/22"
 }
 
+test "a tee between a run's direction and its length is at the run's start" {
+  expect understood("north 2 m in 22, east, a tee, 1 m") == "0 north 2000/22, 1+ east 1000/22"
+}
+
+test "a diameter before to a tee is the main's" {
+  expect understood("north 2 m in 22, reduce to 15 to a tee, left 1, back, north 1")
+    == "0 north 2000/22, 1+ west 1000/15, 1 north 1000/15"
+  expect understood("22 mm pipe, north 2 m, in 15 to a tee, left 1")
+    .starts_with("1: which run is in 15 mm?")
+}
+
 test "going back to a tee never makes another" {
   expect understood("north 2 m in 22, branch up 1, back to the tee, north 1")
     == "0 north 2000/22, 1+ up 1000/22, 1 north 1000/22"

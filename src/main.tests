@@ -295,6 +295,16 @@ test "a run isn't flagged for the sake of a bulkier bush" with scenarios {
   })
 }
 
+test "an elbow isn't turned around to save a short run" with scenarios {
+  with_tool(() => {
+    write_file("lopsided", "code,kind,size,face,depth\nE,elbow,22,40x20,10\n")
+    result = run_command("-f lopsided --lists", input: "north 30 mm in 22, up 1 m")
+    expect result.exit_code == 1
+    expect result.stderr
+      == "piperun: Run 1 is too short: it's 30 mm, and its fittings need 40 mm.\n"
+  })
+}
+
 test "a small bare number after centimeters is refused" with scenarios {
   with_tool(() => {
     expect lists_for("22 mm pipe, north 2 m, up 30 cm, east 3")
