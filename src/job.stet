@@ -117,7 +117,7 @@ fn Phrase.add_diameter(edit self, diameter: Mm) {
   @diameter = diameter
 }
 
-data Walk {
+type Walk {
   runs: List<Run> = [],
   line: Int = 1,
   place: Place = Place {},
@@ -126,6 +126,21 @@ data Walk {
   unit: Unit? = none,              // of the last length
   follows_run: Bool = false,       // Only a pause has come since the last run.
   follows_diameter: Bool = false,  // No run has come since a diameter was said on its own.
+}
+  // The walker is at the end of the last run, or has gone back to a tee.
+  claim @place.node == @runs.size or has_tee(@runs, @place.node)
+  claim every tee in @tees { has_tee(@runs, tee.node) }
+
+spec fn has_tee(runs: [Run], node: Size) -> Bool {
+  any run in runs { run.is_branch and run.from == node }
+}
+
+// Whether a run has this diameter, or it's kept for one that's still to come.
+spec fn keeps_diameter(walk: Walk, diameter: Mm) -> Bool {
+  (any run in walk.runs { run.diameter == diameter })
+    or walk.phrase.diameter == diameter
+    or walk.place.untaken?.diameter == diameter
+    or any tee in walk.tees { tee.untaken?.diameter == diameter }
 }
 
 fn unclear(message: Str) -> Unclear { Unclear { message } }
@@ -155,6 +170,34 @@ fn Walk.hear(edit self, term: Term) {
   // Each of these is taken into the phrase, and never in place of another of its kind.
   claim if succeeds and term is not :to | :to_branch(_) | :pause | :stop {
     has_kind_of(@phrase, term) and not has_kind_of(old @phrase, term)
+  }
+
+  // Once there's a tee, "the tee" only starts a branch where there's one already, unless it ends a
+  // whole run. After "back" with no break, it's left for the phrase's end to refuse.
+  claim if succeeds and term is :branch(mention) | :to_branch(mention) and mention.is_definite {
+    if (old @runs).any(run => run.is_branch)
+        and not (old @phrase).is_branch
+        and not @phrase.is_back {
+      has_tee(old @runs, @place.node)
+        or ((old @phrase).way is not none and (old @phrase).length is not none)
+    }
+  }
+
+  // A diameter that's heard is kept, and none that was kept is lost.
+  claim if succeeds and term is :diameter(said) | :reduce_to(said) | :increase_to(said) {
+    @phrase.diameter == said
+  }
+
+  claim every diameter: Mm {
+    if succeeds and keeps_diameter(old self, diameter) { keeps_diameter(self, diameter) }
+  }
+
+  claim if term is :reduce_to(said) and (old @phrase).diameter is none {
+    succeeds == (said <= ((old @place).diameter else said))
+  }
+
+  claim if term is :increase_to(said) and (old @phrase).diameter is none {
+    succeeds == (said >= ((old @place).diameter else said))
   }
 
   match term {
@@ -313,7 +356,10 @@ fn Walk.end_phrase(edit self) {
     }
 
     // One that has waited at a tee isn't replaced by being said again.
-    if @follows_diameter or @place.diameter != diameter { @place.check_diameter_was_taken() }
+    if @follows_diameter or @place.untaken?.diameter != diameter {
+      @place.check_diameter_was_taken()
+    }
+
     @place.diameter = diameter
     @place.untaken = Untaken { diameter, line: @line }
     @follows_diameter = true
@@ -358,7 +404,7 @@ fn Walk.add_run(edit self, way: Way, length: Mm) {
   diameter = @phrase.diameter
     else @place.diameter
     else fail unclear(`the first run needs a diameter, as in "22 mm pipe"`)
-  if @place.diameter == diameter { @place.untaken = none }
+  if @place.untaken?.diameter == diameter { @place.untaken = none }
   if @phrase.is_branch {
     if @runs.is_empty() { fail unclear("a branch needs a run to come off") }
 
@@ -429,6 +475,13 @@ fn Place.check_diameter_was_taken(self) {
 }
 
 fn Walk.finish(self) {
+  // The last line's end has dealt with the phrase, so no diameter is left waiting for a run.
+  claim every diameter: Mm {
+    if succeeds and @phrase.diameter is none and keeps_diameter(self, diameter) {
+      any run in @runs { run.diameter == diameter }
+    }
+  }
+
   if @phrase.is_branch { fail unclear("a branch needs a direction and a length") }
   for tee in @tees { tee.check_diameter_was_taken() }
   @place.check_diameter_was_taken()
