@@ -1,13 +1,14 @@
 # Notes
 
 ## Open questions about the spec
-- **Should "the left branch" and "the 2 m branch" be refused like "the branch"?** Today they ask for a
-  new tee, since only a diameter is taken as "a size between". So does "the" at the end of one line
-  with "branch" on the next.
+- **May the piece that gives up some length end up under 100 mm itself?** Today it may, so long as its
+  fittings don't overlap, since the limit is only given for the last piece. It takes a coupling or a
+  socket that's hundreds of millimeters long.
 
 ## Rules that must always hold
 1. Every pipe end meets a fitting of its own size, or is marked open.
-2. Each cut length plus its fitting allowances equals the stated run exactly, in millimeters.
+2. Each cut length plus its fitting allowances equals the stated run exactly, in millimeters. A split
+   run's pieces and all of their allowances add up exactly to the run that I said.
 3. A run too short for its fittings is flagged, and never given a cut length.
 4. Every run that I said is on the sheet, as I said it. What can't be understood is refused.
 5. The picking list has just the parts that the drawing uses, and all are from the shop's table.
@@ -16,6 +17,8 @@
    "a 15 mm branch" or "a branch in 15".
 8. Saying "on the branch" or "off the tee" of one that's already there never adds a tee.
 9. Every diameter that I say is taken by a run, or the job is refused.
+10. The lengths on the picking list are just those in the cutting plan, and they yield every piece of
+    a stocked diameter exactly once, saw included.
 
 ## Other rules
 - A bare number, as in "up one", takes the unit of the length before it. The clerk is asked to say the
@@ -60,7 +63,11 @@
 - Two runs collide if they share no junction, and their center lines come closer than their radii add
   up to. So a pipe's end counts as rounded, even an open one, and the bodies of fittings aren't counted.
 - A run that collides keeps its cut length, and its flag names the first earlier run that it hits.
-- The picking list's pipe is the sum of the cut lengths, with nothing added for the saw or for waste.
-  It leaves out runs that are too short, and says so.
-- The drawing isn't to scale, but keeps the order of the junctions along each axis.
+- For a diameter with no stock lengths, the picking list's pipe is the sum of the cut lengths, with
+  nothing added for the saw or for waste. It leaves out runs that are too short, and says so.
+- Two columns called `length` only refuse a table that has a pipe row.
+- A long run's joint isn't turned around to save a piece, and its first socket faces the run's start.
+- A junction that can't be made is reported before a run that can't be split, wherever they are.
+- The drawing isn't to scale, but keeps the order of the junctions and the joints along each axis. A
+  split run is drawn longer if its joints need the room.
 - `--out` may not name the job's file or the table, even if the job comes in by `< file`.
