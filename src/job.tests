@@ -458,6 +458,12 @@ test "the is only about the tee if nothing but a size comes between" {
     == "0 north 2000/22, 1+ west 1000/22, 2+ south 2000/22"
 }
 
+test "the is about no tee across a direction or a line's end, so the branch is a new one" {
+  branch = each("the left branch", "the\nbranch left")
+  expect understood("north 2 m in 22, branch left 1, {branch} 2 m")
+    == "0 north 2000/22, 1+ west 1000/22, 2+ south 2000/22"
+}
+
 test "a tee and then its branch are one tee, however they're linked" {
   before = each(
     "north 2 m in 22 to a",
