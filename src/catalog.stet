@@ -1,4 +1,4 @@
-// The shop's table of fittings, and how it's read from CSV.
+// The shop's table of fittings and pipe, and how it's read from CSV.
 import csv
 import ./cutting { Mm, Socket }
 
@@ -19,7 +19,16 @@ pub data Fitting { part: Part, shape: Shape, sockets: List<Socket> }
 // measured from the end of the spigot, so it's the length of the whole bush.
 pub data Bush { part: Part, spigot: Mm, socket: Socket } where socket.diameter < spigot
 
-pub data Catalog { fittings: List<Fitting> = [], bushes: List<Bush> = [] }
+const least_stock_length = 500
+
+// A length that pipe is sold in.
+pub data StockLength { part: Part, diameter: Mm, length: Mm } where length >= least_stock_length
+
+pub data Catalog {
+  fittings: List<Fitting> = [],
+  bushes: List<Bush> = [],
+  lengths: List<StockLength> = [],
+}
 
 pub data TableError { line: Int, message: Text }
 
@@ -29,10 +38,11 @@ table Kind | shape: Shape? {
   coupling | :straight
   reducer  | :straight
   bush     | none
+  pipe     | none
 }
 
 // A row as it's written.
-data Row { line: Int, code: Text, size: Text, face: Text, depth: Text }
+data Row { line: Int, code: Text, size: Text, face: Text, depth: Text, length: Text }
 
 const required_columns: List<Text> = ["code", "kind", "size", "face", "depth"]
 
@@ -62,6 +72,7 @@ fn read_rows(text: Str) -> Catalog {
       size: cell(reader.row, names, "size"),
       face: cell(reader.row, names, "face"),
       depth: cell(reader.row, names, "depth"),
+      length: cell(reader.row, names, "length"),
     }
 
     if row.code.is_empty() { fail row.error("the code is blank") }
@@ -69,8 +80,18 @@ fn read_rows(text: Str) -> Catalog {
     codes.add(row.code)
 
     kind = Kind.from_name(cell(reader.row, names, "kind").lower_ascii())
-      else fail row.error("the kind must be elbow, tee, coupling, reducer or bush")
+      else fail row.error("the kind must be elbow, tee, coupling, reducer, bush or pipe")
     var description = cell(reader.row, names, "description")
+    if kind is :pipe {
+      // Only pipe uses this column, so a table without any may repeat it.
+      if names.count(name => name == "length") > 1 {
+        fail row.error("two columns are called length")
+      }
+
+      catalog.lengths.push(row.stock_length(description))
+      continue
+    }
+
     if description.is_empty() { description = "{kind.name} {row.size}" }
     part = Part { code: row.code, description }
     match kind.shape {
@@ -132,6 +153,18 @@ fn Row.bush(self, take part: Part) -> Bush {
 
   socket = @socket(diameters[1], @numbers("face", @face, 1)[0], @numbers("depth", @depth, 1)[0])
   Bush { part, spigot: diameters[0], socket }
+}
+
+fn Row.stock_length(self, written_description: Str) -> StockLength {
+  diameter = @numbers("size", @size, 1)[0]
+  length = @numbers("length", @length, 1)[0]
+  if length < least_stock_length {
+    fail @error("a pipe's length must be at least {least_stock_length} mm, and not {length}")
+  }
+
+  var description: Text = written_description
+  if description.is_empty() { description = "{diameter} mm pipe, {length} mm" }
+  StockLength { part: Part { code: @code, description }, diameter, length }
 }
 
 fn Row.socket(self, diameter: Mm, face: Mm, depth: Mm) -> Socket {

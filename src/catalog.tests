@@ -32,6 +32,53 @@ test "a bush has a spigot and one socket" {
   ]
 }
 
+fn with_lengths(rows: Str) -> Catalog { read("code,kind,size,face,depth,length\n{rows}") }
+
+test "a pipe has a size and a length, and its face and depth are ignored" {
+  ignored = each(",", "9,20", "n/a,1x2x3")
+  expect with_lengths("P,Pipe,15,{ignored},3000\nQ,pipe,15,{ignored},500") == Catalog {
+    lengths: [
+      StockLength {
+        part: Part { code: "P", description: "15 mm pipe, 3000 mm" },
+        diameter: 15,
+        length: 3000,
+      },
+      StockLength {
+        part: Part { code: "Q", description: "15 mm pipe, 500 mm" },
+        diameter: 15,
+        length: 500,
+      },
+    ],
+  }
+}
+
+test "any other row's length is ignored" {
+  row = each("E,elbow,15,20,11", "B,bush,22x15,32,11")
+  expect with_lengths("{row},{each("", "3", "3000", "long")}") == with_header(row)
+}
+
+test "a pipe without one size and one length of 500 or more is refused" {
+  (row, message) = each(
+    ("15,,,499", "a pipe's length must be at least 500 mm, and not 499"),
+    ("15,,,", `the length must be in whole millimeters above 0, and not ""`),
+    ("15,,,3 m", `the length must be in whole millimeters above 0, and not "3 m"`),
+    ("15,,,2000x3000", `the length must be one number, and not "2000x3000"`),
+    ("15x15,,,3000", `the size must be one number, and not "15x15"`),
+  )
+
+  expect with_lengths("E,elbow,15,20,11,\nP,pipe,{row}") fails TableError { line: 3, message }
+  expect refusal("P,pipe,15,,") == `2: the length must be in whole millimeters above 0, and not ""`
+}
+
+test "the length can only be given twice in a table without pipe" {
+  fittings = "code,kind,size,face,depth,length,Length\nE,elbow,15,20,11,40,4\n"
+  expect read(fittings) == with_header("E,elbow,15,20,11")
+  expect read("{fittings}P,pipe,15,,,3000,2000") fails TableError {
+    line: 3,
+    message: "two columns are called length",
+  }
+}
+
 test "a spreadsheet's export is read, with its own columns, order and blank rows" {
   catalog = read(
     "\u{feff}Price;Depth;Face;Size;Kind; Code;Description\r\n1,20;11;20;15;Elbow; E15 ;Bend\r\n;;;;;;\r\n"
@@ -55,7 +102,8 @@ test "columns that aren't used may share a name, and a line of spaces is a blank
 test "a row that can't be trusted is refused, with its line" {
   expect refusal("E,elbow,15,20,11\nE,elbow,22,28,16") == "3: the code E is used twice"
   expect refusal(",elbow,15,20,11") == "2: the code is blank"
-  expect refusal("V,valve,15,20,11") == "2: the kind must be elbow, tee, coupling, reducer or bush"
+  expect refusal("V,valve,15,20,11")
+    == "2: the kind must be elbow, tee, coupling, reducer, bush or pipe"
   expect refusal("E,elbow,15,11,20") == "2: the depth 20 is more than the face 11"
   expect refusal("T,tee,22x15,25,16") == `2: the size must be one number or 3, and not "22x15"`
   expect refusal("B,bush,22x15,32x20,11") == `2: the face must be one number, and not "32x20"`
@@ -113,11 +161,15 @@ test "every part is read back as it was written, whatever the order of the colum
   seed: u64,
 ) {
   var expected = Catalog {}
-  var rows: List<List<Text>> = [["code", "description", "kind", "size", "face", "depth"]]
+  var rows: List<List<Text>> = [["code", "description", "kind", "size", "face", "depth", "length"]]
   for i, (kind, numbers) in drawn {
     part = Part { code: "P{i}", description: "part {i}" }
     var sockets = numbers.map(own => socket_of(own)), sizes = sockets.map(socket => socket.diameter)
-    if kind.shape is some(shape) {
+    length = max(numbers[2][2], 500)
+    if kind is :pipe {
+      sizes.truncate(1)
+      expected.lengths.push(StockLength { part, diameter: sizes[0], length })
+    } else if kind.shape is some(shape) {
       sockets.truncate(shape.outlets)
       sizes.truncate(shape.outlets)
       expected.fittings.push(Fitting { part, shape, sockets })
@@ -136,10 +188,11 @@ test "every part is read back as it was written, whatever the order of the colum
       sizes.map(size => "{size}").join("x"),
       sockets.map(socket => "{socket.face}").join("x"),
       sockets.map(socket => "{socket.depth}").join("x"),
+      "{length}",
     ])
   }
 
-  var rng = random.new(seed), columns = [0, 1, 2, 3, 4, 5]
+  var rng = random.new(seed), columns = [0, 1, 2, 3, 4, 5, 6]
   rng.shuffle(edit columns)
   separator = each(",", ";")
   expect read(rows.map(row => columns.map(column => row[column]).join(separator)).join("\n"))
