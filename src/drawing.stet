@@ -14,7 +14,7 @@ const half_gap = 9.0  // where a pipe passes behind another
 const pipe_styles = 5
 
 pub fn diameters(fitted: Plan) -> List<Mm> {
-  Set.of(fitted.pieces.map(piece => piece.run.diameter)).keys().sorted()
+  Set.of(fitted.pipes.map(pipe => pipe.run.diameter)).keys().sorted()
 }
 
 // `rank` is the position in `diameters`.
@@ -23,9 +23,9 @@ pub fn pipe_class(rank: Int) -> Text { "pipe size{rank % pipe_styles}" }
 pub fn draw(fitted: Plan, seen: View) -> List<Html> {
   var marks = List<Html>()
   sizes = diameters(fitted)
-  for i, piece in fitted.pieces {
-    rank = sizes.find(piece.run.diameter) else panic("every diameter is listed")
-    class: Text = if piece.cut is :too_short(_) { "pipe short" } else { pipe_class(rank) }
+  for i, pipe in fitted.pipes {
+    rank = sizes.find(pipe.run.diameter) else panic("every diameter is listed")
+    class: Text = if pipe.cut is :too_short(_) { "pipe short" } else { pipe_class(rank) }
     for part in visible_parts(seen.pipes[i], seen.hidden[i]) { marks.push(svg.line(class, part)) }
   }
 
@@ -75,14 +75,14 @@ pub data OpenEnd { at: Vec, heading: Vec, diameter: Mm }
 // The pipe ends that meet nothing, and the spare outlets of tees.
 pub fn open_ends(fitted: Plan, seen: View) -> List<OpenEnd> {
   var ends = List<OpenEnd>()
-  for i, piece in fitted.pieces {
-    heading = seen.corner.heading(piece.run.direction)
-    diameter = piece.run.diameter
-    if piece.start is none {
+  for i, pipe in fitted.pipes {
+    heading = seen.corner.heading(pipe.run.direction)
+    diameter = pipe.run.diameter
+    if pipe.start is none {
       ends.push(OpenEnd { at: seen.pipes[i].from, heading: heading.times(-1.0), diameter })
     }
 
-    if piece.finish is none {
+    if pipe.finish is none {
       ends.push(OpenEnd { at: seen.pipes[i].to, heading, diameter })
     }
   }

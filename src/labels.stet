@@ -2,7 +2,7 @@
 // possible places, and takes the one where it covers least.
 import markup
 import ./drawing { OpenEnd }
-import ./plan { Piece, Plan }
+import ./plan { Pipe, Plan }
 import ./plane { Bounds, Segment, Vec }
 import ./space { Direction }
 import ./svg
@@ -35,8 +35,8 @@ pub fn place(fitted: Plan, seen: View) -> Labels {
 
   // The labels with the least freedom go first.
   for i, pipe in seen.pipes { labels.add_best(run_numbers(i + 1, pipe)) }
-  for i, piece in fitted.pieces {
-    labels.add_best(dimensions(i + 1, piece, seen.pipes[i], seen.corner))
+  for i, whole in fitted.pipes {
+    labels.add_best(dimensions(i + 1, whole, seen.pipes[i], seen.corner))
   }
 
   for end in ends { labels.add_best(open_notes(end)) }
@@ -141,14 +141,14 @@ fn junction_tags(name: Str, center: Vec) -> List<Candidate> {
 }
 
 // A dimension line stands off from its pipe along one of the other two axes.
-fn dimensions(number: Int, piece: Piece, pipe: Segment, corner: Corner) -> List<Candidate> {
-  along = piece.run.direction
+fn dimensions(number: Int, whole: Pipe, pipe: Segment, corner: Corner) -> List<Candidate> {
+  along = whole.run.direction
   var candidates = List<Candidate>()
   for side in Direction.all {
     if side == along or side == along.opposite() { continue }
     for distance in [36.0, 50.0, 66.0] {
       for slide in [0.0, -1.0, 1.0] {
-        candidates.push(dimension(number, piece, pipe, corner.heading(side), distance, slide))
+        candidates.push(dimension(number, whole, pipe, corner.heading(side), distance, slide))
       }
     }
   }
@@ -159,17 +159,17 @@ fn dimensions(number: Int, piece: Piece, pipe: Segment, corner: Corner) -> List<
 // `slide` is 0 for text at the middle of the line, and -1 or 1 for text near an end.
 fn dimension(
   number: Int,
-  piece: Piece,
+  whole: Pipe,
   pipe: Segment,
   side: Vec,
   distance: F64,
   slide: F64,
 ) -> Candidate {
-  is_short = piece.cut is :too_short(_)
+  is_short = whole.cut is :too_short(_)
 
   // In a crowded drawing, a dimension may be nearer to another pipe, so it says whose it is.
-  remark: Text = if is_short { "TOO SHORT" } else { "Ø{piece.run.diameter}" }
-  words = "({number}) {piece.run.length} {remark}"
+  remark: Text = if is_short { "TOO SHORT" } else { "Ø{whole.run.diameter}" }
+  words = "({number}) {whole.run.length} {remark}"
 
   // Text reads from left to right, or upward, and stands on the side away from the pipe.
   span = pipe.span()

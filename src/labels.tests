@@ -40,7 +40,7 @@ test "among nested branches, every run and every opening has its own note" (seed
     == work.openings.map(opening => "OPEN Ø{opening.diameter}").sorted()
   expect texts(labels, "measure") == List.filled_by(work.runs.size, i => {
     run = work.runs[i]
-    if fitted.pieces[i].cut is :too_short(_) {
+    if fitted.pipes[i].cut is :too_short(_) {
       "({i + 1}) {run.length} TOO SHORT"
     } else {
       "({i + 1}) {run.length} Ø{run.diameter}"

@@ -5,7 +5,7 @@ import ./catalog { Part }
 import ./clash
 import ./cutting { Cut, Mm }
 import ./job { Run }
-import ./plan { Meeting, Piece, Plan }
+import ./plan { Meeting, Pipe, Plan }
 
 pub data Row { cells: List<Text>, is_flagged: Bool = false }
 pub data Table { title: Text, columns: List<(Text, Align)>, rows: List<Row> }
@@ -39,24 +39,24 @@ spec fn shows_end(cells: [Text], at: Size, end: Meeting?) -> Bool {
 }
 
 pub fn cut_list(fitted: Plan) -> Table {
-  claim result.rows.size == fitted.pieces.size
-  claim every i, piece in fitted.pieces {
-    shows_run(result.rows[i], i + 1, piece.run) and shows_cut(result.rows[i], piece.cut)
+  claim result.rows.size == fitted.pipes.size
+  claim every i, pipe in fitted.pipes {
+    shows_run(result.rows[i], i + 1, pipe.run) and shows_cut(result.rows[i], pipe.cut)
   }
 
-  claim every i, piece in fitted.pieces {
-    shows_end(result.rows[i].cells, 4, piece.start)
-      and shows_end(result.rows[i].cells, 7, piece.finish)
+  claim every i, pipe in fitted.pipes {
+    shows_end(result.rows[i].cells, 4, pipe.start)
+      and shows_end(result.rows[i].cells, 7, pipe.finish)
   }
 
   var rows = List<Row>()
-  for i, piece in fitted.pieces {
-    run = piece.run
+  for i, pipe in fitted.pipes {
+    run = pipe.run
     var cells: List<Text> = ["{i + 1}", "{run.diameter}", "{run.direction.name}", "{run.length}"]
-    cells.append(end_cells(piece.start, fitted))
-    cells.append(end_cells(piece.finish, fitted))
-    cells.push(cut_cell(piece.cut))
-    rows.push(Row { cells, is_flagged: piece.cut is :too_short(_) })
+    cells.append(end_cells(pipe.start, fitted))
+    cells.append(end_cells(pipe.finish, fitted))
+    cells.push(cut_cell(pipe.cut))
+    rows.push(Row { cells, is_flagged: pipe.cut is :too_short(_) })
   }
 
   Table {
@@ -102,8 +102,8 @@ pub fn picking_list(fitted: Plan) -> Table {
     rows.push(Row { cells: ["{entry.value}", entry.key.code, entry.key.description] })
   }
 
-  for diameter in Set.of(fitted.pieces.map(piece => piece.run.diameter)).keys().sorted() {
-    rows.push(pipe_row(diameter, fitted.pieces.filter(piece => piece.run.diameter == diameter)))
+  for diameter in Set.of(fitted.pipes.map(pipe => pipe.run.diameter)).keys().sorted() {
+    rows.push(pipe_row(diameter, fitted.pipes.filter(pipe => pipe.run.diameter == diameter)))
   }
 
   Table {
@@ -123,9 +123,9 @@ fn tally(parts: [Part]) -> Map<Part, Int> {
   counts
 }
 
-fn pipe_row(diameter: Mm, pieces: [Piece]) -> Row {
-  lengths = pieces.filter_map(piece => if piece.cut is :length(pipe) { Int(pipe) } else { none })
-  left_out = pieces.size - lengths.size
+fn pipe_row(diameter: Mm, pipes: [Pipe]) -> Row {
+  lengths = pipes.filter_map(pipe => if pipe.cut is :length(length) { Int(length) } else { none })
+  left_out = pipes.size - lengths.size
   var description = "{diameter} mm pipe, in {lengths.size.with_noun("piece", "pieces")}"
   if left_out > 0 {
     description.add(", without {left_out.with_noun("run", "runs")} too short to cut")
@@ -137,13 +137,13 @@ fn pipe_row(diameter: Mm, pieces: [Piece]) -> Row {
 // What the clerk has to take up with the customer.
 pub fn flags(fitted: Plan) -> List<Text> {
   claim result.size
-    == fitted.pieces.count(piece => piece.cut is :too_short(_)) + clash.find(fitted.runs()).size
+    == fitted.pipes.count(pipe => pipe.cut is :too_short(_)) + clash.find(fitted.runs()).size
 
   var found = List<Text>()
-  for i, piece in fitted.pieces {
-    if piece.cut is :too_short(needs) {
+  for i, pipe in fitted.pipes {
+    if pipe.cut is :too_short(needs) {
       found.push(
-        "Run {i + 1} is too short: it's {piece.run.length} mm, and its fittings need {needs} mm."
+        "Run {i + 1} is too short: it's {pipe.run.length} mm, and its fittings need {needs} mm."
       )
     }
   }

@@ -87,5 +87,5 @@ test "the picking list has every junction's parts, even in a spare outlet" (seed
 test "a collision is flagged, though its pipes can still be cut" {
   fitted = planned("north 2 m in 22, east 1, south 1, west 2")
   expect flags(fitted) == ["Run 4 collides with run 1."]
-  expect fitted.pieces.all(piece => piece.cut is :length(_))
+  expect fitted.pipes.all(pipe => pipe.cut is :length(_))
 }

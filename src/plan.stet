@@ -1,4 +1,4 @@
-// Fits a whole job: the parts at each junction, and the piece of pipe for each run.
+// Fits a whole job: the parts at each junction, and the pipe for each run.
 import ./assembly { Assembly, Joint }
 import ./catalog { Catalog }
 import ./cutting { Cut, End }
@@ -13,8 +13,8 @@ pub data Junction { name: Text, node: Size, arms: List<Arm>, assembly: Assembly 
 // The fitting that a pipe end meets. `junction` is an index in the plan.
 pub data Meeting { junction: Size, joint: Joint }
 
-// An end that meets nothing is open.
-pub type Piece {
+// The pipe for one whole run. An end that meets nothing is open.
+pub type Pipe {
   pub readonly run: Run,
   pub readonly start: Meeting?,
   pub readonly finish: Meeting?,
@@ -23,13 +23,13 @@ pub type Piece {
   claim is_open_or_fits(@start, @run) and is_open_or_fits(@finish, @run)
   claim cutting.is_right_cut(@cut, @run.length, end_at(@start), end_at(@finish))
 
-pub data Plan { title: Text, junctions: List<Junction>, pieces: List<Piece> }
+pub data Plan { title: Text, junctions: List<Junction>, pipes: List<Pipe> }
 
 pub fn Plan.runs(self) -> List<Run> {
   // The claim about flags calls this too, so it has to be right by itself.
-  claim result.size == @pieces.size and every i, piece in @pieces { result[i] == piece.run }
+  claim result.size == @pipes.size and every i, pipe in @pipes { result[i] == pipe.run }
 
-  @pieces.map(piece => piece.run)
+  @pipes.map(pipe => pipe.run)
 }
 
 spec fn is_open_or_fits(end: Meeting?, run: Run) -> Bool {
@@ -41,7 +41,7 @@ spec fn all_fit(ends: [Meeting?], runs: [Run]) -> Bool {
 }
 
 fn end_at(end: Meeting?) -> End {
-  // Piece's claim calls this too, so it has to be right by itself.
+  // Pipe's claim calls this too, so it has to be right by itself.
   claim (result is :open) == (end is none)
   claim if end is some(meeting) {
     result is :fitted(socket) and socket == meeting.joint.mouth()
@@ -50,12 +50,12 @@ fn end_at(end: Meeting?) -> End {
   if end is some(meeting) { :fitted(meeting.joint.mouth()) } else { :open }
 }
 
-fn Piece.new(run: Run, take start: Meeting?, take finish: Meeting?) -> Piece {
+fn Pipe.new(run: Run, take start: Meeting?, take finish: Meeting?) -> Pipe {
   proved require is_open_or_fits(start, run) and is_open_or_fits(finish, run)
   claim result.run == run
 
   cut = cutting.cut(run.length, end_at(start), end_at(finish))
-  Piece { run, start, finish, cut }
+  Pipe { run, start, finish, cut }
 }
 
 // The two ends of the run at this index, as seen from the nodes that they're at.
@@ -134,21 +134,16 @@ spec fn has_best_parts(fitted: Junction, runs: [Run], stock: Catalog) -> Bool {
 
 pub fn make(work: Job, stock: Catalog) -> Plan {
   // No run is dropped, added or changed.
-  claim if succeeds { result.pieces.map(piece => piece.run) == work.runs }
+  claim if succeeds { result.pipes.map(pipe => pipe.run) == work.runs }
   claim if succeeds {
     every fitted in result.junctions { assembly.is_stocked(fitted.assembly, stock) }
   }
 
   // An end is only open if nothing else is at its node.
   claim if succeeds {
-    every i, piece in result.pieces {
-      is_right_end(
-        piece.start,
-        piece.run.from,
-        start_arm(i, piece.run),
-        work.runs,
-        result.junctions,
-      ) and is_right_end(piece.finish, i + 1, finish_arm(i, piece.run), work.runs, result.junctions)
+    every i, pipe in result.pipes {
+      is_right_end(pipe.start, pipe.run.from, start_arm(i, pipe.run), work.runs, result.junctions)
+        and is_right_end(pipe.finish, i + 1, finish_arm(i, pipe.run), work.runs, result.junctions)
     }
   }
 
@@ -175,9 +170,9 @@ pub fn make(work: Job, stock: Catalog) -> Plan {
     junctions.push(fitted)
   }
 
-  var pieces = List<Piece>()
-  for i, run in runs { pieces.push(Piece(run, starts[i], finishes[i])) }
-  Plan { title: work.title, junctions, pieces }
+  var pipes = List<Pipe>()
+  for i, run in runs { pipes.push(Pipe(run, starts[i], finishes[i])) }
+  Plan { title: work.title, junctions, pipes }
 }
 
 // Puts each pipe end that's at this junction into its joint. `index` is the junction's in the plan.

@@ -16,19 +16,19 @@ fn refused(text: Str) -> Text {
 test "the spec's job gets an elbow and a reducing tee with a spare outlet" {
   fitted = planned("22 mm pipe, two meters north, up one, then a branch to the left 600 mm in 15")
   expect parts(fitted) == ["E22", "T22-22-15"]
-  expect fitted.pieces.map(piece => piece.cut) == [:length(1988), :length(979), :length(587)]
+  expect fitted.pipes.map(pipe => pipe.cut) == [:length(1988), :length(979), :length(587)]
   expect fitted.junctions[1].arms[1] == Arm { run: 1, role: :spare, direction: :up }
 }
 
 test "runs in line are joined by a coupling or a reducer" {
   fitted = planned("east 1 m in 22, east 1 m, east 1 m in 15")
   expect parts(fitted) == ["C22", "R22-15"]
-  expect fitted.pieces.map(piece => piece.cut) == [:length(999), :length(996), :length(997)]
+  expect fitted.pipes.map(pipe => pipe.cut) == [:length(999), :length(996), :length(997)]
 }
 
 test "a bush counts toward the allowance and toward being too short" {
-  expect planned("up 1 m in 28, east 56 mm in 22").pieces[1].cut == :length(16)
-  expect planned("up 1 m in 28, east 55 mm in 22").pieces[1].cut == :too_short(56)
+  expect planned("up 1 m in 28, east 56 mm in 22").pipes[1].cut == :length(16)
+  expect planned("up 1 m in 28, east 55 mm in 22").pipes[1].cut == :too_short(56)
 }
 
 type Stack = List<Cup> where it.size <= 5
@@ -45,7 +45,7 @@ test "a run is too short just when it can't hold every part at both of its ends"
   (allowance, reach) = samples.measured([elbow] + bushes)
   spare = each(-1, 0, 1)
   said = "north 1 m in 40, up {2 * reach + spare} mm in {40 - bushes.size}, east 1 m in 40"
-  cut = make(job.read(said), catalog.read(rows)).pieces[1].cut
+  cut = make(job.read(said), catalog.read(rows)).pipes[1].cut
   if spare < 0 {
     expect cut == :too_short(2 * reach)
   } else {
@@ -79,11 +79,11 @@ fn meeting_at(fitted: Plan, node: Int, direction: space.Direction) -> Meeting? {
 
 test "an end is open just where no other run meets it" (first: Leg, steps: List<Step>) {
   fitted = planned(samples.job_text(first, steps))
-  for i, piece in fitted.pieces {
-    expect (piece.start is none) == (i == 0)
-    expect (piece.finish is none) == fitted.pieces.all(other => other.run.from != i + 1)
-    expect piece.start == meeting_at(fitted, piece.run.from, piece.run.direction)
-    expect piece.finish == meeting_at(fitted, i + 1, piece.run.direction.opposite())
+  for i, pipe in fitted.pipes {
+    expect (pipe.start is none) == (i == 0)
+    expect (pipe.finish is none) == fitted.pipes.all(other => other.run.from != i + 1)
+    expect pipe.start == meeting_at(fitted, pipe.run.from, pipe.run.direction)
+    expect pipe.finish == meeting_at(fitted, i + 1, pipe.run.direction.opposite())
   }
 }
 

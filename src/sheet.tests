@@ -80,7 +80,7 @@ test "each run is drawn in its place, with its legend's look, its number and its
     pipe = Segment { from: seen.nodes[run.from], to: seen.nodes[i + 1] }
     key = legend.find_where(mark => mark.words == "Ø{run.diameter} pipe")
       else panic("it's in the legend")
-    look: Text = if fitted.pieces[i].cut is :too_short(_) {
+    look: Text = if fitted.pipes[i].cut is :too_short(_) {
       "pipe short"
     } else {
       legend[key - 1].class
