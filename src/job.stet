@@ -18,6 +18,9 @@ pub data Run {
 pub data Job { title: Text, runs: List<Run> }
   where runs.size > 0 and every i, run in runs { min(i, 1) <= run.from <= i }
 
+// A place on a run, such as a joint between two of its pieces. `run` is an index in the job.
+pub data Spot { run: Size, from_start: Int }
+
 pub data JobError { line: Int, message: Text }
 
 spec fn spans(run: Run, start: Point, end: Point) -> Bool {

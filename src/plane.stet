@@ -24,14 +24,14 @@ pub fn Segment.crossing(self, other: Segment) -> (F64, F64)? {
   if 0.0 <= here <= 1.0 and 0.0 <= there <= 1.0 { (here, there) } else { none }
 }
 
-fn Segment.distance_to(self, point: Vec) -> F64 {
+pub fn Segment.distance_to(self, point: Vec) -> F64 {
   squared = @span().dot(@span())
   fraction = if squared == 0.0 { 0.0 } else { point.minus(@from).dot(@span()) / squared }
   point.minus(@at(fraction.clamp(0.0, 1.0))).length()
 }
 
 // The least distance from an end of either segment to the other segment.
-pub fn Segment.end_distance(self, other: Segment) -> F64 {
+fn Segment.end_distance(self, other: Segment) -> F64 {
   min(
     min(@distance_to(other.from), @distance_to(other.to)),
     min(other.distance_to(@from), other.distance_to(@to)),

@@ -2,7 +2,7 @@
 //
 // Like a fitter's sketch, it isn't to scale, so that a short run has room for its labels beside a
 // long one. But what's further east, north or up in the job is so in the drawing too.
-import ./job { Run }
+import ./job { Run, Spot }
 import ./plane { Segment, Vec }
 import ./space { Direction, Point }
 
@@ -32,26 +32,45 @@ fn Corner.nearness(self, point: Point) -> F64 {
   F64(@east * point[0] + @north * point[1] + point[2])
 }
 
+// The nodes along a run: its start, any joints, and its end.
+type Route = List<Int>
+
 pub data View {
   corner: Corner,
-  nodes: List<Vec>,
+  nodes: List<Vec>,         // the job's own, and then one for each joint
+  routes: List<Route>,      // one for each run
   pipes: List<Segment>,     // one for each run
   hidden: List<List<F64>>,  // for each run, how far along it passes behind others, in order
   clutter: Int,
 }
 
-// If no corner is asked for, this uses the one from which the pipes hide each other least.
-pub fn make(runs: [Run], corner: Corner?) -> View {
-  points = spread(runs)
-  if corner is some(chosen) { return look(runs, points, chosen) }
-  Corner.all.map(each_corner => look(runs, points, each_corner)).min_by(seen => seen.clutter)
-    else panic("there are four corners")
+// The run's middle piece, which is all of it unless it has joints.
+pub fn View.middle_piece(self, run: Size) -> Segment {
+  route = @routes[run]
+  Segment { from: @nodes[route[route.size / 2 - 1]], to: @nodes[route[route.size / 2]] }
+}
+
+// If no corner is asked for, this uses the one from which the pipes hide each other least. Each
+// run's joints are in order from its start.
+pub fn make(runs: [Run], corner: Corner?, joints: [Spot] = []) -> View {
+  points = spread(runs, joints)
+  routes = routes_of(runs, joints)
+  if corner is some(chosen) { return look(runs, routes, points, chosen) }
+  views = Corner.all.map(each_corner => look(runs, routes, points, each_corner))
+  views.min_by(seen => seen.clutter) else panic("there are four corners")
+}
+
+fn routes_of(runs: [Run], joints: [Spot]) -> List<Route> {
+  var routes = List.filled_by(runs.size, i => List.filled(1, Int(runs[i].from)))
+  for k, joint in joints { routes[joint.run].push(runs.size + 1 + k) }
+  for i in 0..runs.size { routes[i].push(i + 1) }
+  routes
 }
 
 // Pipes that pass closer than this to a fitting or an open end seem to touch it.
 const clearance = 24.0
 
-fn look(runs: [Run], points: [Point], corner: Corner) -> View {
+fn look(runs: [Run], routes: [Route], points: [Point], corner: Corner) -> View {
   nodes = points.map(point => corner.project(point))
   pipes = List.filled_by(runs.size, i => Segment { from: nodes[runs[i].from], to: nodes[i + 1] })
   bounds = pipes.map(pipe => pipe.bounds(clearance / 2.0))
@@ -62,7 +81,11 @@ fn look(runs: [Run], points: [Point], corner: Corner) -> View {
         continue
       }
 
-      if pipes[earlier].end_distance(pipes[later]) < clearance { clutter += 3 }
+      if passes_a_node(pipes[earlier], routes[later], nodes)
+          or passes_a_node(pipes[later], routes[earlier], nodes) {
+        clutter += 3
+      }
+
       (first, second) = pipes[earlier].crossing(pipes[later]) else continue
       clutter += 1
       if nearness_along(earlier, first, runs, points, corner)
@@ -75,7 +98,11 @@ fn look(runs: [Run], points: [Point], corner: Corner) -> View {
   }
 
   for edit fractions in hidden { fractions.sort_by(fraction => fraction) }
-  View { corner, nodes, pipes, hidden, clutter }
+  View { corner, nodes, routes, pipes, hidden, clutter }
+}
+
+fn passes_a_node(pipe: Segment, route: Route, nodes: [Vec]) -> Bool {
+  route.any(node => pipe.distance_to(nodes[node]) < clearance)
 }
 
 fn nearness_along(run: Size, fraction: F64, runs: [Run], points: [Point], corner: Corner) -> F64 {
@@ -84,33 +111,42 @@ fn nearness_along(run: Size, fraction: F64, runs: [Run], points: [Point], corner
 }
 
 // Moves the nodes from millimeters to pixels, one axis at a time.
-fn spread(runs: [Run]) -> List<Point> {
-  actual = job.positions(runs)
+fn spread(runs: [Run], joints: [Spot] = []) -> List<Point> {
+  var actual = job.positions(runs)
+  for joint in joints {
+    run = runs[joint.run]
+    actual.push(space.moved(actual[run.from], run.direction, joint.from_start))
+  }
+
+  routes = routes_of(runs, joints)
   var points = actual
   for axis in 0..3 {
-    pixels = spread_axis(runs, actual.map(point => point[axis]))
+    pixels = spread_axis(routes, actual.map(point => point[axis]))
     for edit point in points { point[axis] = pixels[point[axis]] }
   }
 
   points
 }
 
-// Gives each coordinate the lowest pixel that keeps the order, and leaves room for every run.
-fn spread_axis(runs: [Run], coordinates: [Int]) -> Map<Int, Int> {
-  var lower_ends = Map<Int, List<Int>>()
+// Gives each coordinate the lowest pixel that keeps the order, and leaves room for every piece.
+fn spread_axis(routes: [Route], coordinates: [Int]) -> Map<Int, Int> {
+  // For each coordinate, the other end of each piece that goes down from it, and that piece's room.
+  var lower_ends = Map<Int, List<(Int, Int)>>()
   for coordinate in coordinates.sorted() { lower_ends[coordinate] = [] }
-  for i, run in runs {
-    (a, b) = (coordinates[run.from], coordinates[i + 1])
-    if a != b { lower_ends[max(a, b)].push(min(a, b)) }
+  for route in routes {
+    whole = (coordinates[route[route.size - 1]] - coordinates[route[0]]).abs()
+    if whole == 0 { continue }
+    for i in 1..route.size {
+      (a, b) = (coordinates[route[i - 1]], coordinates[route[i]])
+      room = max(drawn_length(whole) * (a - b).abs() / whole, least_room)
+      lower_ends[max(a, b)].push((min(a, b), room))
+    }
   }
 
   var pixels = Map<Int, Int>(), next = 0
   for coordinate, ends in lower_ends {
     var pixel = next
-    for end in ends {
-      pixel = max(pixel, pixels[end] + drawn_length(coordinate - end))
-    }
-
+    for (end, room) in ends { pixel = max(pixel, pixels[end] + room) }
     pixels[coordinate] = pixel
     next = pixel + least_step
   }
@@ -119,5 +155,6 @@ fn spread_axis(runs: [Run], coordinates: [Int]) -> Map<Int, Int> {
 }
 
 const least_step = 36
+const least_room = 90  // for the fittings at both ends of a piece, and a run's number between them
 
-fn drawn_length(millimeters: Int) -> Int { min(90 + (millimeters * 12).isqrt(), 440) }
+fn drawn_length(millimeters: Int) -> Int { min(least_room + (millimeters * 12).isqrt(), 440) }

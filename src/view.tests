@@ -55,3 +55,35 @@ test "nodes keep their order along each axis" (first: Leg, steps: List<Step>) {
     }
   }
 }
+
+test "a joint is on its run, in order among the other nodes, with room on both sides" (
+  corner: Corner,
+) {
+  runs = runs_of("north 7 m, east 1, south 3.5, up 1")
+  joints = [
+    Spot { run: 0, from_start: 3000 },
+    Spot { run: 0, from_start: 6900 },
+    Spot { run: 2, from_start: 3000 },
+  ]
+
+  seen = make(runs, corner, joints)
+  expect seen.routes == [[0, 5, 6, 1], [1, 2], [2, 7, 3], [3, 4]]
+  for i, route in seen.routes {
+    for k in 1..route.size {
+      piece = seen.nodes[route[k]].minus(seen.nodes[route[k - 1]])
+      expect piece.length() > 89.9
+      expect is_near(piece.times(1.0 / piece.length()), corner.heading(runs[i].direction))
+    }
+  }
+
+  // These are 0, 3, 3.5, 4, 6.9 and 7 m north of the start.
+  northings = [0, 5, 3, 7, 6, 1].map(node => spread(runs, joints)[node][1])
+  for k in 1..northings.size { expect northings[k - 1] < northings[k] }
+}
+
+test "a pipe that seems to pass through a joint counts against a corner" {
+  // The last run passes over the first, about halfway along it in the drawing.
+  runs = runs_of("north 4 m, up 10 cm, east 1 m, south 3 m, west 4 m")
+  expect make(runs, :se, [Spot { run: 0, from_start: 2100 }]).clutter
+    == make(runs, :se, [Spot { run: 0, from_start: 3500 }]).clutter + 3
+}
