@@ -30,6 +30,11 @@ pub data Catalog {
   lengths: List<StockLength> = [],
 }
 
+// The longest length that this diameter is sold in, if it's sold in lengths.
+pub fn Catalog.longest(self, diameter: Mm) -> StockLength? {
+  @lengths.filter(sold => sold.diameter == diameter).max_by(sold => sold.length)
+}
+
 pub data TableError { line: Int, message: Text }
 
 table Kind | shape: Shape? {

@@ -34,7 +34,7 @@ pub fn place(fitted: Plan, seen: View) -> Labels {
   for end in ends { labels.occupy(disc(end.at, 7.0)) }
 
   // The labels with the least freedom go first.
-  for i, pipe in seen.pipes { labels.add_best(run_numbers(i + 1, pipe)) }
+  for i in 0..seen.pipes.size { labels.add_best(run_numbers(i + 1, seen.middle_piece(i))) }
   for i, whole in fitted.pipes {
     labels.add_best(dimensions(i + 1, whole, seen.pipes[i], seen.corner))
   }

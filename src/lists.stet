@@ -5,17 +5,17 @@ import ./catalog { Part }
 import ./clash
 import ./cutting { Cut, Mm }
 import ./job { Run }
-import ./plan { Meeting, Pipe, Plan }
+import ./plan { Meeting, Piece, Pipe, Plan }
 
 pub data Row { cells: List<Text>, is_flagged: Bool = false }
 pub data Table { title: Text, columns: List<(Text, Align)>, rows: List<Row> }
 
-spec fn shows_run(row: Row, number: Int, run: Run) -> Bool {
+spec fn shows_run(row: Row, name: Str, run: Run, stated: Int) -> Bool {
   row.cells.size > 4
-    and row.cells[0] == "{number}"
+    and row.cells[0] == name
     and row.cells[1] == "{run.diameter}"
     and row.cells[2] == run.direction.name
-    and row.cells[3] == "{run.length}"
+    and row.cells[3] == "{stated}"
 }
 
 // The row ends with the piece's cut length, or else is flagged and says that it's too short.
@@ -38,25 +38,34 @@ spec fn shows_end(cells: [Text], at: Size, end: Meeting?) -> Bool {
   }
 }
 
-pub fn cut_list(fitted: Plan) -> Table {
-  claim result.rows.size == fitted.pipes.size
-  claim every i, pipe in fitted.pipes {
-    shows_run(result.rows[i], i + 1, pipe.run) and shows_cut(result.rows[i], pipe.cut)
-  }
+// How many pieces the runs before this one have.
+spec fn pieces_before(run: Int, pipes: [Pipe]) -> Int {
+  require 0 <= run <= pipes.size
 
+  pipes[..run].sum(pipe => pipe.pieces.size)
+}
+
+spec fn shows_piece(row: Row, name: Str, run: Run, piece: Piece) -> Bool {
+  shows_run(row, name, run, piece.stated)
+    and shows_cut(row, piece.cut)
+    and shows_end(row.cells, 4, piece.start)
+    and shows_end(row.cells, 7, piece.finish)
+}
+
+pub fn cut_list(fitted: Plan) -> Table {
+  claim result.rows.size == pieces_before(fitted.pipes.size, fitted.pipes)
   claim every i, pipe in fitted.pipes {
-    shows_end(result.rows[i].cells, 4, pipe.start)
-      and shows_end(result.rows[i].cells, 7, pipe.finish)
+    every k, piece in pipe.pieces {
+      result.rows.get(pieces_before(i, fitted.pipes) + k) is some(row)
+        and shows_piece(row, pipe.piece_name(i, k), pipe.run, piece)
+    }
   }
 
   var rows = List<Row>()
   for i, pipe in fitted.pipes {
-    run = pipe.run
-    var cells: List<Text> = ["{i + 1}", "{run.diameter}", "{run.direction.name}", "{run.length}"]
-    cells.append(end_cells(pipe.start, fitted))
-    cells.append(end_cells(pipe.finish, fitted))
-    cells.push(cut_cell(pipe.cut))
-    rows.push(Row { cells, is_flagged: pipe.cut is :too_short(_) })
+    for k, piece in pipe.pieces {
+      rows.push(piece_row(pipe.piece_name(i, k), pipe.run, piece, fitted))
+    }
   }
 
   Table {
@@ -76,6 +85,16 @@ pub fn cut_list(fitted: Plan) -> Table {
     ],
     rows,
   }
+}
+
+fn piece_row(name: Str, run: Run, piece: Piece, fitted: Plan) -> Row {
+  claim shows_piece(result, name, run, piece)
+
+  var cells: List<Text> = [name, "{run.diameter}", "{run.direction.name}", "{piece.stated}"]
+  cells.append(end_cells(piece.start, fitted))
+  cells.append(end_cells(piece.finish, fitted))
+  cells.push(cut_cell(piece.cut))
+  Row { cells, is_flagged: piece.cut is :too_short(_) }
 }
 
 fn cut_cell(cut: Cut) -> Text {

@@ -89,3 +89,28 @@ test "a collision is flagged, though its pipes can still be cut" {
   expect flags(fitted) == ["Run 4 collides with run 1."]
   expect fitted.pipes.all(pipe => pipe.cut is :length(_))
 }
+
+test "a split run's rows are lettered, and their printed numbers add up to it" (seed: u64) {
+  work = Pipework(seed).stretched()
+  var rows = cut_list(plan.make(work, samples.offcut_shop())).rows.map(row => row.cells)
+  for i, run in work.runs {
+    count = rows.count(row => row[0].trim_chars(letters) == "{i + 1}")
+    own = copy rows[..count]
+    rows.remove_range(0, count)
+    expect own.sum(row => number(row[3])) == run.length
+    if count == 1 {
+      expect own[0][0] == "{i + 1}"
+      continue
+    }
+
+    expect own.sum(row => number(row[6]) + number(row[9]) + number(row[10])) == run.length
+    for k, row in own {
+      expect row[..3] == ["{i + 1}{alphabet[k..k + 1]}", "{run.diameter}", "{run.direction.name}"]
+    }
+  }
+
+  expect rows.is_empty()
+}
+
+const alphabet = "abcdefghijklmnopqrstuvwxyz"
+const letters = ascii_set(alphabet)

@@ -1,9 +1,10 @@
-// Fits a whole job: the parts at each junction, and the pipe for each run.
+// Fits a whole job: the parts at each junction, and the pieces of pipe for each run.
 import ./assembly { Assembly, Joint }
 import ./catalog { Catalog }
-import ./cutting { Cut, End }
-import ./job { Job, JobError, Run }
+import ./cutting { Cut, End, Mm }
+import ./job { Job, JobError, Run, Spot }
 import ./junction { Arm, Role }
+import ./splitting { Ends }
 
 part proofs/plan
 
@@ -13,17 +14,23 @@ pub data Junction { name: Text, node: Size, arms: List<Arm>, assembly: Assembly 
 // The fitting that a pipe end meets. `junction` is an index in the plan.
 pub data Meeting { junction: Size, joint: Joint }
 
+// What's cut in one go. `stated` is its part of the run, from center to center.
+pub data Piece { stated: Mm, start: Meeting?, finish: Meeting?, cut: Cut }
+
 // The pipe for one whole run. An end that meets nothing is open.
 pub type Pipe {
   pub readonly run: Run,
   pub readonly start: Meeting?,
   pub readonly finish: Meeting?,
-  pub readonly cut: Cut,
+  pub readonly cut: Cut,  // as if it were in one piece
+  pub readonly pieces: List<Piece>,
 }
   claim is_open_or_fits(@start, @run) and is_open_or_fits(@finish, @run)
   claim cutting.is_right_cut(@cut, @run.length, end_at(@start), end_at(@finish))
 
-pub data Plan { title: Text, junctions: List<Junction>, pipes: List<Pipe> }
+// After the job's own junctions, there's one for each of `joints`, where two pieces of a run meet.
+// Their nodes follow the job's in the same way.
+pub data Plan { title: Text, junctions: List<Junction>, joints: List<Spot>, pipes: List<Pipe> }
 
 pub fn Plan.runs(self) -> List<Run> {
   // The claim about flags calls this too, so it has to be right by itself.
@@ -50,12 +57,45 @@ fn end_at(end: Meeting?) -> End {
   if end is some(meeting) { :fitted(meeting.joint.mouth()) } else { :open }
 }
 
+fn Piece.new(stated: Mm, take start: Meeting?, take finish: Meeting?) -> Piece {
+  cut = cutting.cut(stated, end_at(start), end_at(finish))
+  Piece { stated, start, finish, cut }
+}
+
 fn Pipe.new(run: Run, take start: Meeting?, take finish: Meeting?) -> Pipe {
   proved require is_open_or_fits(start, run) and is_open_or_fits(finish, run)
   claim result.run == run
 
-  cut = cutting.cut(run.length, end_at(start), end_at(finish))
-  Pipe { run, start, finish, cut }
+  whole = Piece(run.length, start, finish)
+  Pipe { run, start, finish, cut: whole.cut, pieces: [whole] }
+}
+
+// Divides the pipe into pieces that are cut no longer than `longest`. Its joints will be the plan's
+// junctions from `first_joint` on.
+fn Pipe.split(edit self, longest: Mm, coupling: Assembly, first_joint: Size) {
+  (near, far) = (coupling.joints[0], coupling.joints[1])
+  ends = Ends {
+    start: end_at(@start),
+    near: near.mouth(),
+    far: far.mouth(),
+    finish: end_at(@finish),
+  }
+
+  lengths = splitting.split(@run.length, ends, longest)
+  last = lengths.size - 1
+  @pieces = List.filled_by(
+    lengths.size,
+    k => Piece(
+      lengths[k],
+      if k == 0 { @start } else { Meeting { junction: first_joint + k - 1, joint: far } },
+      if k == last { @finish } else { Meeting { junction: first_joint + k, joint: near } },
+    ),
+  )
+}
+
+// The run's number, with a letter if it has several pieces. `index` is the run's in the job.
+pub fn Pipe.piece_name(self, index: Size, piece: Size) -> Text {
+  if @pieces.size == 1 { "{index + 1}" } else { "{index + 1}{Char(u8(97 + piece))}" }
 }
 
 // The two ends of the run at this index, as seen from the nodes that they're at.
@@ -172,7 +212,57 @@ pub fn make(work: Job, stock: Catalog) -> Plan {
 
   var pipes = List<Pipe>()
   for i, run in runs { pipes.push(Pipe(run, starts[i], finishes[i])) }
-  Plan { title: work.title, junctions, pipes }
+  joints = split_long_runs(edit pipes, edit junctions, stock)
+  Plan { title: work.title, junctions, joints, pipes }
+}
+
+// Adds a junction for each joint, and returns where they are.
+fn split_long_runs(
+  edit pipes: List<Pipe>,
+  edit junctions: List<Junction>,
+  stock: Catalog,
+) -> List<Spot> {
+  var joints = List<Spot>()
+  for i in 0..pipes.size {
+    run = pipes[i].run
+    longest = stock.longest(run.diameter)?.length else continue
+    :length(cut) = pipes[i].cut else continue
+    if cut <= longest { continue }
+
+    coupling = assembly.choose(stock, :straight, [run.diameter, run.diameter]) else {
+      problem = "the table has no coupling for {run.diameter} mm, even with bushes"
+      fail too_long(i, run, longest, problem)
+    }
+
+    pipes[i].split(longest, coupling, junctions.size) catch obstacle {
+      fail too_long(i, run, longest, obstacle.message)
+    }
+
+    var from_start = 0
+    for k in 1..pipes[i].pieces.size {
+      junctions.push(Junction {
+        name: junction_name(junctions.size),
+        node: pipes.size + 1 + joints.size,
+        arms: [
+          Arm { run: i, role: :arrives, direction: run.direction.opposite() },
+          Arm { run: i, role: :leaves, direction: run.direction },
+        ],
+        assembly: coupling,
+      })
+
+      from_start += pipes[i].pieces[k - 1].stated
+      joints.push(Spot { run: i, from_start })
+    }
+  }
+
+  joints
+}
+
+fn too_long(index: Size, run: Run, longest: Mm, problem: Str) -> JobError {
+  JobError {
+    line: run.line,
+    message: "run {index + 1} is too long for one {longest} mm length, and {problem}",
+  }
 }
 
 // Puts each pipe end that's at this junction into its joint. `index` is the junction's in the plan.

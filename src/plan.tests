@@ -113,3 +113,72 @@ test "every junction among nested branches gets a fitting of its shape and sizes
 
   expect made == work.wanted.sorted_by(wanted => wanted.node)
 }
+
+fn from_lengths(text: Str) -> Plan { make(job.read(text), catalog.read(samples.lengths_table)) }
+
+test "a run is split just when its cut length is more than the longest stock" {
+  fitted = from_lengths("22 mm pipe, north 3012 mm, east 3025 mm, up 10 mm, east 2500 mm")
+  expect fitted.pipes.map(pipe => pipe.pieces.map(piece => piece.cut))
+    == [[:length(3000)], [:length(2899), :length(100)], [:too_short(56)], [:length(2488)]]
+}
+
+test "joints are lettered after the job's own junctions, by run and then from its start" {
+  fitted = from_lengths("north 7 m in 22, branch up 4 m in 15, back, north 1 m")
+  expect fitted.junctions.map(found => found.name) == ["A", "B", "C", "D"]
+  expect parts(fitted)[1..] == ["C22", "C22", "C22+B22-15+B22-15"]
+}
+
+test "a lopsided coupling is set as it would be between two runs" {
+  stock =
+    catalog.read("code,kind,size,face,depth,length\nC,coupling,22,30x20,10,\nP,pipe,22,,,3000")
+  pieces = make(job.read("up 7 m in 22"), stock).pipes[0].pieces
+  runs = make(job.read("up 3020 mm in 22, up 3030 mm, up 950 mm"), stock).pipes
+  expect pieces == runs.flat_map(pipe => pipe.pieces)
+}
+
+test "a run that can't be split is refused, with its line and its number" {
+  (coupling, length, problem) = each(
+    ("", "4 m", "the table has no coupling for 22 mm, even with bushes"),
+    ("C,reducer,22x15,17,16,", "4 m", "the table has no coupling for 22 mm, even with bushes"),
+    ("C,coupling,22,17,16,", "78063 mm", "it would take more than 26 pieces"),
+    ("C,coupling,22,1600,1600,", "7 m", "a piece would be too short for its fittings"),
+  )
+
+  stock = catalog.read(
+    "code,kind,size,face,depth,length\nE,elbow,22,28,16,\nP,pipe,22,,,3000\n{coupling}"
+  )
+
+  expect make(job.read("22 mm pipe\nup 1 m\nnorth {length}\n# end"), stock) fails JobError {
+    line: 3,
+    message: "run 2 is too long for one 3000 mm length, and {problem}",
+  }
+}
+
+test "the last of 26 pieces is z" {
+  [pipe] = from_lengths("up 78050 mm in 22").pipes else panic("there's one run")
+  expect [0, 1, 25].map(piece => pipe.piece_name(0, piece)) == ["1a", "1b", "1z"]
+  expect pipe.pieces.size == 26
+}
+
+test "a split run is fitted just as its pieces would be, if they were said one by one" (seed: u64) {
+  stock = samples.offcut_shop()
+  fitted = make(Pipework(seed).stretched(), stock)
+  for i, pipe in fitted.pipes {
+    expect pipe.pieces.sum(piece => Int(piece.stated)) == pipe.run.length
+    expect pipe.pieces[0].start == pipe.start
+    expect pipe.pieces[pipe.pieces.size - 1].finish == pipe.finish
+    in_line = planned("up 1 m in {pipe.run.diameter}, up 1 m")
+    for k in 1..pipe.pieces.size {
+      (some(before), some(after)) =
+        (pipe.pieces[k - 1].finish, pipe.pieces[k].start) else panic("a joint isn't open")
+      expect before.junction == after.junction
+      joint = fitted.junctions[before.junction]
+      expect joint.assembly == in_line.junctions[0].assembly
+      expect [before.joint, after.joint] == joint.assembly.joints
+      expect fitted.joints[joint.node - fitted.pipes.size - 1]
+        == Spot { run: i, from_start: pipe.pieces[..k].sum(piece => Int(piece.stated)) }
+    }
+  }
+
+  expect fitted.joints.size == fitted.pipes.sum(pipe => pipe.pieces.size - 1)
+}

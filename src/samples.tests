@@ -11,6 +11,31 @@ pub const shop_table: [u8] = embed "../examples/fittings.csv"
 pub fn shop() -> Catalog { catalog.read(shop_table.utf8_lossy()) }
 pub fn planned(text: Str) -> Plan { plan.make(job.read(text), shop()) }
 
+// A shop that sells pipe in lengths. It has to bush its coupling down for 15 mm pipe.
+pub const lengths_table = """
+  code,kind,size,face,depth,length,description
+  E15,elbow,15,20,11,,Copper elbow 15
+  E22,elbow,22,28,16,,Copper elbow 22
+  T22-22-15,tee,22x22x15,25x25x24,16x16x11,,Copper reducing tee 22 x 22 x 15
+  C22,coupling,22,17,16,,Copper coupling 22
+  B22-15,bush,22x15,32,11,,Copper fitting reducer 22 x 15
+  P22-3,pipe,22,,,3000,Copper tube 22 x 3 m
+  P22-2,pipe,22,,,2000,Copper tube 22 x 2 m
+  P15-3,pipe,15,,,3000,
+  """
+
+// The shop's fittings, with no 28 mm lengths, and others so short that many runs are split.
+pub fn offcut_shop() -> Catalog {
+  lengths = catalog.read("""
+    code,kind,size,face,depth,length
+    P22-600,pipe,22,,,600
+    P15-500,pipe,15,,,500
+    P22-900,pipe,22,,,900
+    P22-750,pipe,22,,,750
+    """).lengths
+  Catalog { ..shop(), lengths }
+}
+
 // A socket's measurements. There are so few that ties are common, and so are bushes that sink.
 pub type Measure = Int where 1 <= it <= 9
 pub data Cup { depth: Measure, face: Measure } where depth <= face
@@ -82,6 +107,16 @@ pub fn Pipework.new(seed: u64) -> Pipework {
 }
 
 pub fn Pipework.planned(self) -> Plan { plan.make(Job { title: "Drawn", runs: @runs }, shop()) }
+
+// The same pipework with every other run ten times as long, so that some are split and some too
+// short.
+pub fn Pipework.stretched(self) -> Job {
+  runs = List.filled_by(@runs.size, i => {
+    Run { ..@runs[i], length: @runs[i].length * if i % 2 == 0 { 10 } else { 1 } }
+  })
+
+  Job { title: "Stretched", runs }
+}
 
 // Lays a run and all that comes after it. Returns the run's diameter.
 fn Pipework.lay(

@@ -19,7 +19,7 @@ const compass_room = 130.0
 type Page { marks: List<Html> = [], y: F64 = 0.0, width: F64 = least_width }
 
 pub fn render(fitted: Plan, corner: Corner?) -> Text {
-  seen = view.make(fitted.runs(), corner)
+  seen = view.make(fitted.runs(), corner, fitted.joints)
 
   // The lists come first, so that the drawing's frame can be as wide as they are.
   var below = Page {}

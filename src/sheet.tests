@@ -146,3 +146,31 @@ test "the compass points the ways that the runs do" {
     expect is_near(place_of(marks, "center", letter), corner.heading(direction).times(48.0))
   }
 }
+
+test "a split run has one dimension, and each joint is drawn on it in order, with its letter" (
+  seed: u64,
+  corner: Corner,
+) {
+  fitted = plan.make(Pipework(seed).stretched(), samples.offcut_shop())
+  marks = marks_in(render(fitted, corner), "drawing")
+  seen = view.make(fitted.runs(), corner, fitted.joints)
+  expect marks.count(mark => mark.class.starts_with("measure")) == fitted.pipes.size
+  expect marks.count(mark => mark.class == "hub") == fitted.junctions.size
+  for i, pipe in fitted.pipes {
+    line = seen.pipes[i]
+    _ = place_of(marks, "measure", "({i + 1}) {pipe.run.length}")
+    balloon = place_of(marks, "number", "{i + 1}")
+    expect lies_on(balloon, line)
+
+    var reached = 0.0
+    for piece in pipe.pieces[1..] {
+      joint = fitted.junctions[piece.start?.junction else panic("a joint isn't open")]
+      center = seen.nodes[joint.node]
+      expect lies_on(center, line) and center.minus(line.from).length() > reached + 89.9
+      reached = center.minus(line.from).length()
+      expect marks.any(mark => mark.class == "hub" and is_near(mark.segment.from, center))
+      expect place_of(marks, "letter", joint.name).minus(center).length() < 36.2
+      expect balloon.minus(center).length() > 30.0
+    }
+  }
+}
