@@ -1,4 +1,4 @@
-// The cut list, the picking list and the flags, as rows of text.
+// The cut list, the picking list, the cutting plan and the flags, as rows of text.
 import printf
 import unicode { Align }
 import ./catalog { Part }
@@ -6,6 +6,7 @@ import ./clash
 import ./cutting { Cut, Mm }
 import ./job { Run }
 import ./plan { Meeting, Piece, Pipe, Plan }
+import ./sawing
 
 pub data Row { cells: List<Text>, is_flagged: Bool = false }
 pub data Table { title: Text, columns: List<(Text, Align)>, rows: List<Row> }
@@ -116,13 +117,16 @@ fn end_cells(end: Meeting?, fitted: Plan) -> List<Text> {
 
 pub fn picking_list(fitted: Plan) -> Table {
   parts = fitted.junctions.flat_map(junction => junction.assembly.parts())
+    + fitted.cutting_plan.lengths.map(pulled => pulled.stock.part)
   var rows = List<Row>()
   for entry in tally(parts).entry_list().sorted_by(each_entry => each_entry.key.code[..]) {
     rows.push(Row { cells: ["{entry.value}", entry.key.code, entry.key.description] })
   }
 
   for diameter in Set.of(fitted.pipes.map(pipe => pipe.run.diameter)).keys().sorted() {
-    rows.push(pipe_row(diameter, fitted.pipes.filter(pipe => pipe.run.diameter == diameter)))
+    pipes = fitted.pipes.filter(pipe => pipe.run.diameter == diameter)
+    is_in_lengths = fitted.cutting_plan.diameters.has(diameter)
+    if pipe_row(diameter, pipes, is_in_lengths) is some(row) { rows.push(row) }
   }
 
   Table {
@@ -142,15 +146,52 @@ fn tally(parts: [Part]) -> Map<Part, Int> {
   counts
 }
 
-fn pipe_row(diameter: Mm, pipes: [Pipe]) -> Row {
+// A diameter that's picked in lengths only has a row if some run was left out.
+fn pipe_row(diameter: Mm, pipes: [Pipe], is_in_lengths: Bool) -> Row? {
   lengths = pipes.filter_map(pipe => if pipe.cut is :length(length) { Int(length) } else { none })
   left_out = pipes.size - lengths.size
-  var description = "{diameter} mm pipe, in {lengths.size.with_noun("piece", "pieces")}"
+  if is_in_lengths and left_out == 0 { return none }
+
+  var quantity = "-", description = "{diameter} mm pipe"
+  if not is_in_lengths {
+    quantity = "{lengths.sum()} mm"
+    description.add(", in {lengths.size.with_noun("piece", "pieces")}")
+  }
+
   if left_out > 0 {
     description.add(", without {left_out.with_noun("run", "runs")} too short to cut")
   }
 
-  Row { cells: ["{lengths.sum()} mm", "pipe", description], is_flagged: left_out > 0 }
+  Row { cells: [quantity, "pipe", description], is_flagged: left_out > 0 }
+}
+
+// There's none if no length is pulled.
+pub fn cutting_plan(fitted: Plan) -> Table? {
+  var rows = List<Row>()
+  for i, pulled in fitted.cutting_plan.lengths {
+    heading: List<Text> = ["{i + 1}", pulled.stock.part.code, "{pulled.stock.length}"]
+    var left: Int = pulled.stock.length
+    for k, piece in pulled.pieces {
+      left = sawing.left_after(left, piece, fitted.cutting_plan.saw)
+      var cells: List<Text> = if k == 0 { heading } else { ["", "", ""] }
+      cells.append([piece.name, "{piece.cut}", "{left}"])
+      rows.push(Row { cells })
+    }
+  }
+
+  if rows.is_empty() { return none }
+  Table {
+    title: "Cutting plan (mm)",
+    columns: [
+      ("Pipe", :right),
+      ("Code", :left),
+      ("Length", :right),
+      ("Run", :right),
+      ("Cut", :right),
+      ("Left", :right),
+    ],
+    rows,
+  }
 }
 
 // What the clerk has to take up with the customer.
@@ -176,7 +217,9 @@ pub fn flags(fitted: Plan) -> List<Text> {
 
 pub fn as_text(fitted: Plan) -> Text {
   var text = "{printf.replace_control_chars(fitted.title)}\n"
-  for list in [cut_list(fitted), picking_list(fitted)] {
+  var tables: List<Table> = [cut_list(fitted), picking_list(fitted)]
+  if cutting_plan(fitted) is some(list) { tables.push(list) }
+  for list in tables {
     rows = [list.columns.map(column => column.0)] + list.rows.map(row => row.cells)
     text.add("\n{list.title}\n{unicode.format_table(rows, list.columns.map(column => column.1))}")
   }

@@ -114,3 +114,45 @@ test "a split run's rows are lettered, and their printed numbers add up to it" (
 
 const alphabet = "abcdefghijklmnopqrstuvwxyz"
 const letters = ascii_set(alphabet)
+
+test "a diameter whose only run is too short pulls no length, so there's no cutting plan" {
+  fitted = plan.make(job.read("up 10 mm in 22, east 10 mm"), samples.offcut_shop())
+  expect picking_list(fitted).rows == [
+    Row { cells: ["1", "E22", "Copper elbow 22"] },
+    Row { cells: ["-", "pipe", "22 mm pipe, without 2 runs too short to cut"], is_flagged: true },
+  ]
+
+  expect not as_text(fitted).contains("Cutting plan")
+}
+
+test "the picked lengths are the cutting plan's, and yield each stocked piece just once" (
+  seed: u64,
+  saw: sawing.Saw,
+) {
+  stock = samples.offcut_shop()
+  fitted = plan.make(Pipework(seed).stretched(), stock, saw)
+  var pulled = Map<Text, Int>(), sawn = List<(Text, Int, Int)>(), left = 0, diameter = 0
+  for row in cutting_plan(fitted)?.rows else [] {
+    [pipe, code, length, run, cut, remains] = row.cells else panic("a row has 6 cells")
+    if not pipe.is_empty() {
+      sold = stock.lengths.first_where(sold => sold.part.code == code) else panic("it's in stock")
+      pulled.increment(code)
+      expect (number(pipe), number(length)) == (pulled.values().sum(), sold.length)
+      left = sold.length
+      diameter = sold.diameter
+    }
+
+    expect number(cut) <= left
+    left = max(left - number(cut) - saw, 0)
+    expect number(remains) == left
+    sawn.push((run, diameter, number(cut)))
+  }
+
+  listed = cut_list(fitted).rows.filter(row => row.cells[1] != "28" and not row.is_flagged)
+  expect sawn.sorted()
+    == listed.map(row => (row.cells[0], number(row.cells[1]), number(row.cells[10]))).sorted()
+
+  picked = picking_list(fitted).rows.filter(row => row.cells[1].starts_with("P"))
+  expect picked.map(row => (row.cells[1], number(row.cells[0])))
+    == pulled.keys().sorted().map(code => (code, pulled[code]))
+}

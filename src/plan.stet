@@ -4,6 +4,7 @@ import ./catalog { Catalog }
 import ./cutting { Cut, End, Mm }
 import ./job { Job, JobError, Run, Spot }
 import ./junction { Arm, Role }
+import ./sawing { CuttingPlan, Saw, Wanted }
 import ./splitting { Ends }
 
 part proofs/plan
@@ -30,7 +31,13 @@ pub type Pipe {
 
 // After the job's own junctions, there's one for each of `joints`, where two pieces of a run meet.
 // Their nodes follow the job's in the same way.
-pub data Plan { title: Text, junctions: List<Junction>, joints: List<Spot>, pipes: List<Pipe> }
+pub data Plan {
+  title: Text,
+  junctions: List<Junction>,
+  joints: List<Spot>,
+  pipes: List<Pipe>,
+  cutting_plan: CuttingPlan,
+}
 
 pub fn Plan.runs(self) -> List<Run> {
   // The claim about flags calls this too, so it has to be right by itself.
@@ -172,7 +179,7 @@ spec fn has_best_parts(fitted: Junction, runs: [Run], stock: Catalog) -> Bool {
   }
 }
 
-pub fn make(work: Job, stock: Catalog) -> Plan {
+pub fn make(work: Job, stock: Catalog, saw: Saw = 0) -> Plan {
   // No run is dropped, added or changed.
   claim if succeeds { result.pipes.map(pipe => pipe.run) == work.runs }
   claim if succeeds {
@@ -213,7 +220,21 @@ pub fn make(work: Job, stock: Catalog) -> Plan {
   var pipes = List<Pipe>()
   for i, run in runs { pipes.push(Pipe(run, starts[i], finishes[i])) }
   joints = split_long_runs(edit pipes, edit junctions, stock)
-  Plan { title: work.title, junctions, joints, pipes }
+  cutting_plan = sawing.arrange(pieces_to_cut(pipes), stock, saw)
+  Plan { title: work.title, junctions, joints, pipes, cutting_plan }
+}
+
+// These are in the cut list's order. A run that's too short takes no pipe.
+fn pieces_to_cut(pipes: [Pipe]) -> List<Wanted> {
+  var wanted = List<Wanted>()
+  for i, pipe in pipes {
+    for k, piece in pipe.pieces {
+      :length(cut) = piece.cut else continue
+      wanted.push(Wanted { name: pipe.piece_name(i, k), diameter: pipe.run.diameter, cut })
+    }
+  }
+
+  wanted
 }
 
 // Adds a junction for each joint, and returns where they are.

@@ -31,6 +31,7 @@ pub fn render(fitted: Plan, corner: Corner?) -> Text {
     "Enters: how far the pipe goes in. Allow: from the fitting's center to the pipe's end.",
   )
   below.add_table(lists.picking_list(fitted))
+  if lists.cutting_plan(fitted) is some(list) { below.add_table(list) }
 
   var page = Page { width: below.width }
   page.add_line("title", fitted.title, scale: 1.7)

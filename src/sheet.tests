@@ -17,6 +17,21 @@ test "the sheet has every row of both lists, and every flag" (first: Leg, steps:
   for flag in lists.flags(fitted) { expect words.contains("|{flag}|") }
 }
 
+test "the sheet has the cutting plan after the other lists, unless it's empty" (seed: u64) {
+  fitted = plan.make(Pipework(seed).stretched(), samples.offcut_shop(), saw: 3)
+  words = words_of(render(fitted, none))
+  for row in lists.cut_list(fitted).rows + lists.picking_list(fitted).rows {
+    expect words.contains("|{row.cells.join("|")}|")
+  }
+
+  if lists.cutting_plan(fitted) is some(list) {
+    cells = list.rows.flat_map(row => row.cells).join("|")
+    expect words.ends_with("|Cutting plan (mm)|Pipe|Code|Length|Run|Cut|Left|{cells}|")
+  } else {
+    expect not words.contains("Cutting plan")
+  }
+}
+
 test "the sheet says which corner it's seen from" {
   expect render(planned("up 1 m in 15"), :nw).contains("From the north-west.")
 }
