@@ -6,21 +6,27 @@ import ./catalog { TableError }
 import ./job { JobError }
 import ./lists
 import ./plan { Plan }
+import ./sawing { Saw }
 import ./sheet
 import ./view { Corner }
 
-// Turns a spoken-style list of pipe runs into an isometric drawing, with a cut list and a picking
-// list, as SVG.
+// Turns a spoken-style list of pipe runs into an isometric drawing, with a cut list, a picking
+// list and a cutting plan, as SVG.
 data Options {
   job: cli.File?,      // the runs (standard input if it's left out)
   fittings: cli.File,  // the shop's table of fittings, as CSV
   out: cli.File?,      // save to this file, and don't print
   view: Corner?,       // the corner to look from (the clearest if it's left out)
   lists: Bool,         // give just the lists, as plain text
+  saw: Saw = 0,        // the millimeters that each cut wastes
 }
 
 Options is cli.Cli {
-  job as "JOB", fittings as "-f --fittings TABLE", out as "-o --out FILE", view as "--view"
+  job as "JOB",
+  fittings as "-f --fittings TABLE",
+  out as "-o --out FILE",
+  view as "--view",
+  saw as "--saw N"
 }
 
 table Exit    | code: u8 {
@@ -71,7 +77,7 @@ fn load(options: Options) -> Plan {
   {
     check_output_is_no_input(options)
     stock = catalog.read(io.read_text(options.fittings.path()))
-    plan.make(job.read(read_job(options)), stock)
+    plan.make(job.read(read_job(options)), stock, options.saw)
   } catch failure {
     fail match failure {
       Stop(stop) => stop

@@ -419,3 +419,232 @@ test "reduce doesn't enlarge the pipe" with scenarios {
     )
   })
 }
+
+fn lists_in_lengths(
+  said: Str,
+  options: Str = "",
+  shop: Str = samples.lengths_table,
+) -> CommandResult {
+  write_file("lengths", shop)
+  run_command("--fittings lengths --lists {options}", input: "{said}\n")
+}
+
+test "pieces share lengths, and a shorter length is pulled where it will do" with scenarios {
+  with_tool(() => {
+    expect lists_in_lengths(
+      "22 mm pipe, north 1.8 m, up 1.6 m, east 1.6 m, a 15 mm branch down 900 mm, back, east 1.3 m, north 800 mm"
+    )
+      == printed("""
+        Pipe run sketch
+
+        Cut list (mm)
+        Run  Dia  Way    Stated  From          Enters  Allow  To            Enters  Allow   Cut
+          1   22  north    1800  open               -      0  A: E22            16     12  1788
+          2   22  up       1600  A: E22            16     12  B: E22            16     12  1576
+          3   22  east     1600  B: E22            16     12  C: T22-22-15      16      9  1579
+          4   15  down      900  C: T22-22-15      11     13  open               -      0   887
+          5   22  east     1300  C: T22-22-15      16      9  D: E22            16     12  1279
+          6   22  north     800  D: E22            16     12  open               -      0   788
+
+        Picking list
+        Quantity  Code       Description
+               3  E22        Copper elbow 22
+               1  P15-3      15 mm pipe, 3000 mm
+               1  P22-2      Copper tube 22 x 2 m
+               2  P22-3      Copper tube 22 x 3 m
+               1  T22-22-15  Copper reducing tee 22 x 22 x 15
+
+        Cutting plan (mm)
+        Pipe  Code   Length  Run   Cut  Left
+           1  P15-3    3000    4   887  2113
+           2  P22-3    3000    1  1788  1212
+                               6   788   424
+           3  P22-3    3000    3  1579  1421
+                               5  1279   142
+           4  P22-2    2000    2  1576   424
+        """)
+  })
+}
+
+test "a long run is split, and its joints get couplings" with scenarios {
+  with_tool(() => {
+    expect lists_in_lengths("22 mm pipe, up 1 m, north 7 m, east 500 mm") == printed("""
+      Pipe run sketch
+
+      Cut list (mm)
+      Run  Dia  Way    Stated  From    Enters  Allow  To      Enters  Allow   Cut
+        1   22  up       1000  open         -      0  A: E22      16     12   988
+       2a   22  north    3013  A: E22      16     12  C: C22      16      1  3000
+       2b   22  north    3002  C: C22      16      1  D: C22      16      1  3000
+       2c   22  north     985  D: C22      16      1  B: E22      16     12   972
+        3   22  east      500  B: E22      16     12  open         -      0   488
+
+      Picking list
+      Quantity  Code   Description
+             2  C22    Copper coupling 22
+             2  E22    Copper elbow 22
+             3  P22-3  Copper tube 22 x 3 m
+
+      Cutting plan (mm)
+      Pipe  Code   Length  Run   Cut  Left
+         1  P22-3    3000   2a  3000     0
+         2  P22-3    3000   2b  3000     0
+         3  P22-3    3000    1   988  2012
+                            2c   972  1040
+                             3   488   552
+      """)
+  })
+}
+
+test "the piece before the last gives up enough for it" with scenarios {
+  with_tool(() => {
+    expect lists_in_lengths("22 mm pipe, north 3012 mm, east 3013 mm") == printed("""
+      Pipe run sketch
+
+      Cut list (mm)
+      Run  Dia  Way    Stated  From    Enters  Allow  To      Enters  Allow   Cut
+        1   22  north    3012  open         -      0  A: E22      16     12  3000
+       2a   22  east     2912  A: E22      16     12  B: C22      16      1  2899
+       2b   22  east      101  B: C22      16      1  open         -      0   100
+
+      Picking list
+      Quantity  Code   Description
+             1  C22    Copper coupling 22
+             1  E22    Copper elbow 22
+             2  P22-3  Copper tube 22 x 3 m
+
+      Cutting plan (mm)
+      Pipe  Code   Length  Run   Cut  Left
+         1  P22-3    3000    1  3000     0
+         2  P22-3    3000   2a  2899   101
+                            2b   100     1
+      """)
+  })
+}
+
+test "a joint is bushed down if the table has no coupling of its size" with scenarios {
+  with_tool(() => {
+    expect lists_in_lengths("north 4 m in 15") == printed("""
+      Pipe run sketch
+
+      Cut list (mm)
+      Run  Dia  Way    Stated  From             Enters  Allow  To               Enters  Allow   Cut
+       1a   15  north    3022  open                  -      0  A: C22 + B22-15      11     22  3000
+       1b   15  north     978  A: C22 + B22-15      11     22  open                  -      0   956
+
+      Picking list
+      Quantity  Code    Description
+             2  B22-15  Copper fitting reducer 22 x 15
+             1  C22     Copper coupling 22
+             2  P15-3   15 mm pipe, 3000 mm
+
+      Cutting plan (mm)
+      Pipe  Code   Length  Run   Cut  Left
+         1  P15-3    3000   1a  3000     0
+         2  P15-3    3000   1b   956  2044
+      """)
+  })
+}
+
+test "the saw takes room between the pieces of a length" with scenarios {
+  with_tool(() => {
+    expect lists_in_lengths(
+      "22 mm pipe, north 1511 mm, up 1523 mm, east 1024 mm, up 1011 mm",
+      "--saw 2",
+    )
+      == printed("""
+        Pipe run sketch
+
+        Cut list (mm)
+        Run  Dia  Way    Stated  From    Enters  Allow  To      Enters  Allow   Cut
+          1   22  north    1511  open         -      0  A: E22      16     12  1499
+          2   22  up       1523  A: E22      16     12  B: E22      16     12  1499
+          3   22  east     1024  B: E22      16     12  C: E22      16     12  1000
+          4   22  up       1011  C: E22      16     12  open         -      0   999
+
+        Picking list
+        Quantity  Code   Description
+               3  E22    Copper elbow 22
+               2  P22-3  Copper tube 22 x 3 m
+
+        Cutting plan (mm)
+        Pipe  Code   Length  Run   Cut  Left
+           1  P22-3    3000    1  1499  1499
+                               2  1499     0
+           2  P22-3    3000    3  1000  1998
+                               4   999   997
+        """)
+  })
+}
+
+test "a short run takes no pipe, and a diameter with no lengths keeps its total" with scenarios {
+  shop = samples.lengths_table.replace("P15-3,pipe,15,,,3000,", "")
+  with_tool(() => {
+    result = lists_in_lengths(
+      "22 mm pipe, north 2 m, up 50 mm, east 1 m, a 15 mm branch down 4 m",
+      shop: shop,
+    )
+    expect result.exit_code == 1
+    expect result.stderr
+      == "piperun: Run 2 is too short: it's 50 mm, and its fittings need 56 mm.\n"
+    expect result.stdout == """
+      Pipe run sketch
+
+      Cut list (mm)
+      Run  Dia  Way    Stated  From          Enters  Allow  To            Enters  Allow        Cut
+        1   22  north    2000  open               -      0  A: E22            16     12       1988
+        2   22  up         50  A: E22            16     12  B: E22            16     12  TOO SHORT
+        3   22  east     1000  B: E22            16     12  C: T22-22-15      16      9        979
+        4   15  down     4000  C: T22-22-15      11     13  open               -      0       3987
+
+      Picking list
+      Quantity  Code       Description
+             2  E22        Copper elbow 22
+             1  P22-3      Copper tube 22 x 3 m
+             1  T22-22-15  Copper reducing tee 22 x 22 x 15
+       3987 mm  pipe       15 mm pipe, in 1 piece
+             -  pipe       22 mm pipe, without 1 run too short to cut
+
+      Cutting plan (mm)
+      Pipe  Code   Length  Run   Cut  Left
+         1  P22-3    3000    1  1988  1012
+                             3   979    33
+
+      Run 2 is too short: it's 50 mm, and its fittings need 56 mm.
+
+      """
+  })
+}
+
+const elbows_only = "code,kind,size,face,depth,length\nE22,elbow,22,28,16,\n"
+
+test "a long run is refused if the table has no coupling" with scenarios {
+  shop = "{elbows_only}P22-3,pipe,22,,,3000\nP22-2,pipe,22,,,2000\n"
+  with_tool(() => {
+    expect lists_in_lengths("22 mm pipe, up 1 m, north 4 m", shop: shop) == refused(
+      "line 1 of the job: run 2 is too long for one 3000 mm length, and the table has no coupling for 22 mm, even with bushes"
+    )
+  })
+}
+
+test "a pipe's length in meters refuses the table" with scenarios {
+  with_tool(() => {
+    expect lists_in_lengths("22 mm pipe, north 2 m", shop: "{elbows_only}P22-3,pipe,22,,,3\n")
+      == refused("line 3 of the table: a pipe's length must be at least 500 mm, and not 3")
+  })
+}
+
+test "the saw is from 0 to 10, and never changes the cut list" with scenarios {
+  said = "22 mm pipe, up 1 m, north 7 m"
+  with_tool(() => {
+    plain = lists_in_lengths(said)
+    expect lists_in_lengths(said, "--saw 0") == plain
+    widest = lists_in_lengths(said, "--saw 10")
+    expect widest.exit_code == 0 and widest.stdout != plain.stdout
+    expect widest.stdout.cut_text("Picking list").0 == plain.stdout.cut_text("Picking list").0
+    for bad in ["--saw 11", "--saw -1", "--saw 2.5", "--saw 2mm", "--saw=", "--saw"] {
+      result = lists_in_lengths(said, bad)
+      expect result.exit_code == 2 and result.stdout == "" and result.stderr.contains("--saw")
+    }
+  })
+}
