@@ -52,6 +52,11 @@ test "a pipe has a size and a length, and its face and depth are ignored" {
   }
 }
 
+test "the example table has every diameter in 2 m and 3 m lengths" {
+  expect samples.shop().lengths.map(sold => (sold.diameter, sold.length))
+    == [(15, 2000), (15, 3000), (22, 2000), (22, 3000), (28, 2000), (28, 3000)]
+}
+
 test "any other row's length is ignored" {
   row = each("E,elbow,15,20,11", "B,bush,22x15,32,11")
   expect with_lengths("{row},{each("", "3", "3000", "long")}") == with_header(row)

@@ -16,7 +16,7 @@ fn refused(message: Str) -> CommandResult {
 }
 
 test "a job comes from a file or standard input, and is printed or saved" with scenarios {
-  expected = sheet.render(samples.planned(spec_job), none)
+  expected = sheet.render(plan.make(job.read(spec_job), samples.shop()), none)
   with_tool(() => {
     expect run_command("job -f table") == CommandResult { stdout: expected }
     expect run_command("-f table -o sheet", input: spec_job) == CommandResult {}
@@ -49,7 +49,7 @@ test "the example job is cut as it was worked out by hand" with scenarios {
 }
 
 test "the corner can be chosen, or the drawing left out" with scenarios {
-  fitted = samples.planned(spec_job)
+  fitted = plan.make(job.read(spec_job), samples.shop())
   with_tool(() => {
     expect run_command("job -f table --view nw")
       == CommandResult { stdout: sheet.render(fitted, :nw) }

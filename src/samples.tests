@@ -9,7 +9,10 @@ import ./space { Direction }
 pub const shop_table: [u8] = embed "../examples/fittings.csv"
 
 pub fn shop() -> Catalog { catalog.read(shop_table.utf8_lossy()) }
-pub fn planned(text: Str) -> Plan { plan.make(job.read(text), shop()) }
+
+// With no stock lengths, every run is one piece, and pipe is picked by the millimeter.
+fn shop_fittings() -> Catalog { Catalog { ..shop(), lengths: [] } }
+pub fn planned(text: Str) -> Plan { plan.make(job.read(text), shop_fittings()) }
 
 // A shop that sells pipe in lengths. It has to bush its coupling down for 15 mm pipe.
 pub const lengths_table = """
@@ -106,7 +109,9 @@ pub fn Pipework.new(seed: u64) -> Pipework {
   work
 }
 
-pub fn Pipework.planned(self) -> Plan { plan.make(Job { title: "Drawn", runs: @runs }, shop()) }
+pub fn Pipework.planned(self) -> Plan {
+  plan.make(Job { title: "Drawn", runs: @runs }, shop_fittings())
+}
 
 // The same pipework with every other run ten times as long, so that some are split and some too
 // short.
