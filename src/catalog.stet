@@ -32,6 +32,13 @@ pub data Catalog {
 
 // The longest length that this diameter is sold in, if it's sold in lengths.
 pub fn Catalog.longest(self, diameter: Mm) -> StockLength? {
+  claim (result is none) == @lengths.all(sold => sold.diameter != diameter)
+  claim if result is some(found) {
+    @lengths.has(found) and found.diameter == diameter and every sold in @lengths {
+      if sold.diameter == diameter { sold.length <= found.length }
+    }
+  }
+
   @lengths.filter(sold => sold.diameter == diameter).max_by(sold => sold.length)
 }
 

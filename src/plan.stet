@@ -28,6 +28,15 @@ pub type Pipe {
 }
   claim is_open_or_fits(@start, @run) and is_open_or_fits(@finish, @run)
   claim cutting.is_right_cut(@cut, @run.length, end_at(@start), end_at(@finish))
+  claim 1 <= @pieces.size <= splitting.most_pieces
+    and @pieces[0].start == @start
+    and @pieces[@pieces.size - 1].finish == @finish
+  claim every piece in @pieces {
+    is_right_piece(piece, @run) and (piece.cut is :length(_)) == (@cut is :length(_))
+  }
+
+  // No part of the run is lost or gained by splitting it.
+  claim @pieces.sum(piece => piece.stated) == @run.length
 
 // After the job's own junctions, there's one for each of `joints`, where two pieces of a run meet.
 // Their nodes follow the job's in the same way.
@@ -48,6 +57,12 @@ pub fn Plan.runs(self) -> List<Run> {
 
 spec fn is_open_or_fits(end: Meeting?, run: Run) -> Bool {
   if end is some(meeting) { assembly.takes(meeting.joint, run.diameter) } else { true }
+}
+
+spec fn is_right_piece(piece: Piece, run: Run) -> Bool {
+  is_open_or_fits(piece.start, run)
+    and is_open_or_fits(piece.finish, run)
+    and cutting.is_right_cut(piece.cut, piece.stated, end_at(piece.start), end_at(piece.finish))
 }
 
 spec fn all_fit(ends: [Meeting?], runs: [Run]) -> Bool {
@@ -71,7 +86,7 @@ fn Piece.new(stated: Mm, take start: Meeting?, take finish: Meeting?) -> Piece {
 
 fn Pipe.new(run: Run, take start: Meeting?, take finish: Meeting?) -> Pipe {
   proved require is_open_or_fits(start, run) and is_open_or_fits(finish, run)
-  claim result.run == run
+  claim result.run == run and result.pieces.size == 1
 
   whole = Piece(run.length, start, finish)
   Pipe { run, start, finish, cut: whole.cut, pieces: [whole] }
@@ -80,15 +95,22 @@ fn Pipe.new(run: Run, take start: Meeting?, take finish: Meeting?) -> Pipe {
 // Divides the pipe into pieces that are cut no longer than `longest`. Its joints will be the plan's
 // junctions from `first_joint` on.
 fn Pipe.split(edit self, longest: Mm, coupling: Assembly, first_joint: Size) {
-  (near, far) = (coupling.joints[0], coupling.joints[1])
-  ends = Ends {
-    start: end_at(@start),
-    near: near.mouth(),
-    far: far.mouth(),
-    finish: end_at(@finish),
+  proved require @cut is :length(whole) and whole > longest
+  proved require assembly.suits(coupling, :straight, [@run.diameter, @run.diameter])
+  claim is_same_run(self, old self)
+  claim if succeeds { is_split_by(self, coupling, longest) }
+  claim if succeeds {
+    every piece in @pieces { piece.cut is :length(cut) and cut <= longest }
   }
 
-  lengths = splitting.split(@run.length, ends, longest)
+  claim if succeeds {
+    every k in 1..@pieces.size {
+      meet_in(@pieces[k - 1], @pieces[k], first_joint + k - 1, coupling)
+    }
+  }
+
+  (near, far) = (coupling.joints[0], coupling.joints[1])
+  lengths = splitting.split(@run.length, @ends_with(coupling), longest)
   last = lengths.size - 1
   @pieces = List.filled_by(
     lengths.size,
@@ -98,6 +120,25 @@ fn Pipe.split(edit self, longest: Mm, coupling: Assembly, first_joint: Size) {
       if k == last { @finish } else { Meeting { junction: first_joint + k, joint: near } },
     ),
   )
+}
+
+fn Pipe.ends_with(self, coupling: Assembly) -> Ends {
+  require coupling.joints.size == 2
+
+  Ends {
+    start: end_at(@start),
+    near: coupling.joints[0].mouth(),
+    far: coupling.joints[1].mouth(),
+    finish: end_at(@finish),
+  }
+}
+
+// Where its pieces meet. `index` is the run's in the job.
+fn Pipe.joints(self, index: Size) -> List<Spot> {
+  List.filled_by(@pieces.size - 1, k => Spot {
+    run: index,
+    from_start: @pieces[..k + 1].sum(piece => Int(piece.stated)),
+  })
 }
 
 // The run's number, with a letter if it has several pieces. `index` is the run's in the job.
@@ -179,6 +220,45 @@ spec fn has_best_parts(fitted: Junction, runs: [Run], stock: Catalog) -> Bool {
   }
 }
 
+// The junction is a coupling between two pieces of one run.
+spec fn is_right_joint(fitted: Junction, runs: [Run]) -> Bool {
+  [before, after] = fitted.arms else return false
+  run = runs.get(before.run) else return false
+  fitted.assembly.fitting.shape is :straight
+    and before == finish_arm(before.run, run)
+    and after == start_arm(before.run, run)
+}
+
+spec fn is_split_by(pipe: Pipe, coupling: Assembly, longest: Int) -> Bool {
+  coupling.joints.size == 2
+    and splitting.is_right_split(
+      pipe.pieces.map(piece => piece.stated),
+      pipe.run.length,
+      pipe.ends_with(coupling),
+      longest,
+    )
+}
+
+// The pieces go into the two sides of the junction at this index, which has these parts.
+spec fn meet_in(before: Piece, after: Piece, junction: Int, coupling: Assembly) -> Bool {
+  (some(near), some(far)) = (before.finish, after.start) else return false
+  near.junction == far.junction == junction and coupling.joints == [near.joint, far.joint]
+}
+
+// A run that's too long has a coupling of its own between each two pieces. Any other is one piece.
+spec fn is_cut_to_stock(index: Int, pipe: Pipe, junctions: [Junction], stock: Catalog) -> Bool {
+  longest = stock.longest(pipe.run.diameter)?.length else return pipe.pieces.size == 1
+  if not (pipe.cut is :length(cut) and cut > longest) { return pipe.pieces.size == 1 }
+  first = pipe.pieces[0].finish?.junction else return false
+  coupling = junctions.get(first)?.assembly else return false
+  is_split_by(pipe, coupling, longest) and every k in 1..pipe.pieces.size {
+    meet_in(pipe.pieces[k - 1], pipe.pieces[k], first + k - 1, coupling)
+      and junctions.get(first + k - 1) is some(joint)
+      and joint.assembly == coupling
+      and every arm in joint.arms { arm.run == index }
+  }
+}
+
 pub fn make(work: Job, stock: Catalog, saw: Saw = 0) -> Plan {
   // No run is dropped, added or changed.
   claim if succeeds { result.pipes.map(pipe => pipe.run) == work.runs }
@@ -198,8 +278,23 @@ pub fn make(work: Job, stock: Catalog, saw: Saw = 0) -> Plan {
   claim if succeeds { are_in_order(result.junctions) }
   claim if succeeds {
     every fitted in result.junctions {
-      is_right_fitting(fitted, work.runs) and has_best_parts(fitted, work.runs, stock)
+      has_best_parts(fitted, work.runs, stock)
+        and if fitted.node <= work.runs.size {
+          is_right_fitting(fitted, work.runs)
+        } else {
+          is_right_joint(fitted, work.runs)
+        }
     }
+  }
+
+  // Just the runs that are too long are split, and their pieces are joined.
+  claim if succeeds {
+    every i, pipe in result.pipes { is_cut_to_stock(i, pipe, result.junctions, stock) }
+  }
+
+  claim if succeeds {
+    result.cutting_plan.saw == saw
+      and sawing.supplies(result.cutting_plan.lengths, pieces_to_cut(result.pipes), stock, saw)
   }
 
   runs = work.runs
@@ -219,17 +314,60 @@ pub fn make(work: Job, stock: Catalog, saw: Saw = 0) -> Plan {
 
   var pipes = List<Pipe>()
   for i, run in runs { pipes.push(Pipe(run, starts[i], finishes[i])) }
-  joints = split_long_runs(edit pipes, edit junctions, stock)
+  spec own = junctions
+  prove has_right_ends(pipes, runs, own)
+  prove are_in_order(own)
+  prove every fitted in own {
+    fitted.node <= runs.size
+      and is_right_fitting(fitted, runs)
+      and has_best_parts(fitted, runs, stock)
+  }
+
+  spec whole = pipes
+  joints = split_long_runs(runs, edit pipes, edit junctions, stock)
+  proof splitting_keeps_ends(whole, pipes, own, junctions, runs, stock)
   cutting_plan = sawing.arrange(pieces_to_cut(pipes), stock, saw)
   Plan { title: work.title, junctions, joints, pipes, cutting_plan }
 }
 
+// How many pieces are cut for the runs before this one.
+spec fn cuts_before(run: Int, pipes: [Pipe]) -> Int {
+  require 0 <= run <= pipes.size
+
+  pipes[..run].sum(pipe => if pipe.cut is :length(_) { pipe.pieces.size } else { 0 })
+}
+
 // These are in the cut list's order. A run that's too short takes no pipe.
 fn pieces_to_cut(pipes: [Pipe]) -> List<Wanted> {
+  // The claim about the cutting plan calls this too, so it has to be right by itself.
+  claim result.size == cuts_before(pipes.size, pipes)
+  claim every i, pipe in pipes {
+    every k, piece in pipe.pieces {
+      if piece.cut is :length(cut) {
+        result.get(cuts_before(i, pipes) + k) is some(wanted)
+          and wanted.name == pipe.piece_name(i, k)
+          and wanted.diameter == pipe.run.diameter
+          and wanted.cut == cut
+      }
+    }
+  }
+
+  claim every wanted in result {
+    any pipe in pipes {
+      pipe.run.diameter == wanted.diameter
+        and any piece in pipe.pieces { piece.cut == :length(wanted.cut) }
+    }
+  }
+
   var wanted = List<Wanted>()
   for i, pipe in pipes {
+    invariant wanted.size == cuts_before(i, pipes)
+
+    if pipe.cut is :too_short(_) { continue }
     for k, piece in pipe.pieces {
-      :length(cut) = piece.cut else continue
+      invariant wanted.size == cuts_before(i, pipes) + k
+
+      :length(cut) = piece.cut else panic("no piece of a run that can be cut is too short")
       wanted.push(Wanted { name: pipe.piece_name(i, k), diameter: pipe.run.diameter, cut })
     }
   }
@@ -239,13 +377,36 @@ fn pieces_to_cut(pipes: [Pipe]) -> List<Wanted> {
 
 // Adds a junction for each joint, and returns where they are.
 fn split_long_runs(
+  runs: [Run],
   edit pipes: List<Pipe>,
   edit junctions: List<Junction>,
   stock: Catalog,
 ) -> List<Spot> {
+  proved require pipes.size == runs.size
+    and every i, pipe in pipes { pipe.run == runs[i] and pipe.pieces.size == 1 }
+
+  claim pipes.size == runs.size and every i, pipe in pipes { is_same_run(pipe, (old pipes)[i]) }
+  claim if succeeds { has_joints_after(old junctions, junctions, runs, stock) }
+  claim if succeeds {
+    every i, pipe in pipes {
+      is_cut_to_stock(i, pipe, junctions, stock) and can_be_sawn(pipe, stock)
+    }
+  }
+
   var joints = List<Spot>()
-  for i in 0..pipes.size {
-    run = pipes[i].run
+  for i, run in runs {
+    invariant pipes.size == runs.size
+      and every k, pipe in pipes { is_same_run(pipe, (old pipes)[k]) }
+    invariant junctions.size == (old junctions).size + joints.size
+    invariant has_joints_after(old junctions, junctions, runs, stock)
+    invariant every k, pipe in pipes {
+      if k < i {
+        is_cut_to_stock(k, pipe, junctions, stock) and can_be_sawn(pipe, stock)
+      } else {
+        pipe.pieces.size == 1
+      }
+    }
+
     longest = stock.longest(run.diameter)?.length else continue
     :length(cut) = pipes[i].cut else continue
     if cut <= longest { continue }
@@ -259,21 +420,18 @@ fn split_long_runs(
       fail too_long(i, run, longest, obstacle.message)
     }
 
-    var from_start = 0
-    for k in 1..pipes[i].pieces.size {
-      junctions.push(Junction {
-        name: junction_name(junctions.size),
-        node: pipes.size + 1 + joints.size,
-        arms: [
-          Arm { run: i, role: :arrives, direction: run.direction.opposite() },
-          Arm { run: i, role: :leaves, direction: run.direction },
-        ],
-        assembly: coupling,
-      })
+    first_node = runs.size + 1 + joints.size
+    junctions.append(List.filled_by(pipes[i].pieces.size - 1, k => Junction {
+      name: junction_name(junctions.size + k),
+      node: first_node + k,
+      arms: [
+        Arm { run: i, role: :arrives, direction: run.direction.opposite() },
+        Arm { run: i, role: :leaves, direction: run.direction },
+      ],
+      assembly: coupling,
+    }))
 
-      from_start += pipes[i].pieces[k - 1].stated
-      joints.push(Spot { run: i, from_start })
-    }
+    joints.append(pipes[i].joints(i))
   }
 
   joints

@@ -1,4 +1,5 @@
-// Why every pipe end is joined to the junction at its node, as `make` goes from node to node.
+// Why every pipe end is joined to the junction at its node, as `make` goes from node to node,
+// and stays so when the long runs are split.
 part of plan
 
 // Every arm belongs at this node, and no pipe end that's there is missing.
@@ -123,4 +124,48 @@ proof fn spare_makes_a_tee(plain: [Arm], arms: [Arm], node: Int, runs: [Run]) {
 
   claim are_arms_at(arms, node, runs)
   claim arms.size == outlets_at(node, runs)
+}
+
+spec fn is_same_run(a: Pipe, b: Pipe) -> Bool {
+  a.run == b.run and a.start == b.start and a.finish == b.finish and a.cut == b.cut
+}
+
+// The job's own junctions are as they were, and the rest are joints whose nodes follow the job's.
+spec fn has_joints_after(own: [Junction], all: [Junction], runs: [Run], stock: Catalog) -> Bool {
+  own.size <= all.size and every i, fitted in all {
+    if i < own.size {
+      fitted == own[i]
+    } else {
+      fitted.node == runs.size + 1 + i - own.size
+        and is_right_joint(fitted, runs)
+        and has_best_parts(fitted, runs, stock)
+        and assembly.is_stocked(fitted.assembly, stock)
+    }
+  }
+}
+
+spec fn can_be_sawn(pipe: Pipe, stock: Catalog) -> Bool {
+  every piece in pipe.pieces {
+    if piece.cut is :length(cut) { sawing.fits_stock(pipe.run.diameter, cut, stock) }
+  }
+}
+
+spec fn has_right_ends(pipes: [Pipe], runs: [Run], junctions: [Junction]) -> Bool {
+  every i, pipe in pipes {
+    is_right_end(pipe.start, pipe.run.from, start_arm(i, pipe.run), runs, junctions)
+      and is_right_end(pipe.finish, i + 1, finish_arm(i, pipe.run), runs, junctions)
+  }
+}
+
+proof fn splitting_keeps_ends(
+  whole: [Pipe],
+  pipes: [Pipe],
+  own: [Junction],
+  all: [Junction],
+  runs: [Run],
+  stock: Catalog,
+) {
+  require pipes.size == whole.size and every i, pipe in pipes { is_same_run(pipe, whole[i]) }
+  require has_right_ends(whole, runs, own) and has_joints_after(own, all, runs, stock)
+  claim has_right_ends(pipes, runs, all)
 }
