@@ -116,10 +116,8 @@ fn end_cells(end: Meeting?, fitted: Plan) -> List<Text> {
 }
 
 pub fn picking_list(fitted: Plan) -> Table {
-  parts = fitted.junctions.flat_map(junction => junction.assembly.parts())
-    + fitted.cutting_plan.lengths.map(pulled => pulled.stock.part)
   var rows = List<Row>()
-  for entry in tally(parts).entry_list().sorted_by(each_entry => each_entry.key.code[..]) {
+  for entry in to_pick(fitted).entry_list().sorted_by(each_entry => each_entry.key.code[..]) {
     rows.push(Row { cells: ["{entry.value}", entry.key.code, entry.key.description] })
   }
 
@@ -134,6 +132,20 @@ pub fn picking_list(fitted: Plan) -> Table {
     columns: [("Quantity", :right), ("Code", :left), ("Description", :left)],
     rows,
   }
+}
+
+// How many to pick of each fitting, bush and length.
+fn to_pick(fitted: Plan) -> Map<Part, Int> {
+  claim every part: Part {
+    (result.get(part) else 0)
+      == fitted.junctions
+          .flat_map(junction => junction.assembly.parts())
+          .count(other => other == part)
+        + fitted.cutting_plan.lengths.count(pulled => pulled.stock.part == part)
+  }
+
+  fittings = fitted.junctions.flat_map(junction => junction.assembly.parts())
+  tally(fittings + fitted.cutting_plan.lengths.map(pulled => pulled.stock.part))
 }
 
 fn tally(parts: [Part]) -> Map<Part, Int> {
