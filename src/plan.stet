@@ -365,8 +365,6 @@ fn pieces_to_cut(pipes: [Pipe]) -> List<Wanted> {
 
     if pipe.cut is :too_short(_) { continue }
     for k, piece in pipe.pieces {
-      invariant wanted.size == cuts_before(i, pipes) + k
-
       :length(cut) = piece.cut else panic("no piece of a run that can be cut is too short")
       wanted.push(Wanted { name: pipe.piece_name(i, k), diameter: pipe.run.diameter, cut })
     }

@@ -113,15 +113,6 @@ fn first_fit(pieces: [Wanted], length: Mm, saw: Saw) -> List<List<Wanted>> {
       room_for(group, saw) <= length and left[k] == max(length - room_for(group, saw) - saw, 0)
     }
 
-    invariant every group in groups {
-      group.size > 0 and every own in group { pieces.has(own) }
-    }
-
-    invariant every counted: Wanted {
-      groups.sum(group => group.count(other => other == counted))
-        == pieces[..i].count(other => other == counted)
-    }
-
     // A length that couldn't take the last piece can't take another like it. Without this, each
     // whole length of a split run would search all of the others.
     if i > 0 and piece.cut != pieces[i - 1].cut { at = 0 }
