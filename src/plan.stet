@@ -143,6 +143,9 @@ fn Pipe.joints(self, index: Size) -> List<Spot> {
 
 // The run's number, with a letter if it has several pieces. `index` is the run's in the job.
 pub fn Pipe.piece_name(self, index: Size, piece: Size) -> Text {
+  // The claim about the cut list calls this too, so it has to be right by itself.
+  claim if @pieces.size == 1 { result == "{index + 1}" }
+
   if @pieces.size == 1 { "{index + 1}" } else { "{index + 1}{Char(u8(97 + piece))}" }
 }
 
