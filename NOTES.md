@@ -1,9 +1,12 @@
 # Notes
 
 ## Open questions about the spec
-- **May the piece that gives up some length end up under 100 mm itself?** Today it may, so long as its
-  fittings don't overlap, since the limit is only given for the last piece. It takes a coupling or a
-  socket that's hundreds of millimeters long.
+- **What should happen when the trim makes a piece longer than the longest stock?** No length yields
+  such a piece, which rule 10 forbids, so today the job is refused, and the piece is named. This isn't
+  rare: a job that starts with `north 4 m`, in 3 m lengths, has a whole length at its open end, so any
+  `--trim` refuses it. The clerk can say `north 1 m, north 3 m` instead. The program could move or add
+  a joint itself, but the cut list's figures and the fittings aren't to change. Or it could leave less
+  trim there, but a piece that comes up short is scrap.
 
 ## Rules that must always hold
 1. Every pipe end meets a fitting of its own size, or is marked open.
@@ -18,7 +21,9 @@
 8. Saying "on the branch" or "off the tee" of one that's already there never adds a tee.
 9. Every diameter that I say is taken by a run, or the job is refused.
 10. The lengths on the picking list are just those in the cutting plan, and they yield every piece of
-    a stocked diameter exactly once, saw included.
+    a stocked diameter exactly once, saw and trim included.
+11. Trim is only ever left at an open end. A piece between two fittings is sawn to its Cut exactly.
+12. A piece's Sawn is the same in the cut list and in the cutting plan.
 
 ## Other rules
 - A bare number, as in "up one", takes the unit of the length before it. The clerk is asked to say the
@@ -63,11 +68,16 @@
 - Two runs collide if they share no junction, and their center lines come closer than their radii add
   up to. So a pipe's end counts as rounded, even an open one, and the bodies of fittings aren't counted.
 - A run that collides keeps its cut length, and its flag names the first earlier run that it hits.
-- For a diameter with no stock lengths, the picking list's pipe is the sum of the cut lengths, with
-  nothing added for the saw or for waste. It leaves out runs that are too short, and says so.
+- For a diameter with no stock lengths, the picking list's pipe is the sum of the cut lengths and any
+  trim, with nothing added for the saw or for waste. It leaves out runs that are too short, and says so.
 - Two columns called `length` only refuse a table that has a pipe row.
 - A long run's joint isn't turned around to save a piece, and its first socket faces the run's start.
-- A junction that can't be made is reported before a run that can't be split, wherever they are.
+- The piece that gives up some length for a run's last may end up under 100 mm itself, so long as its
+  fittings don't overlap.
+- A junction that can't be made is reported before a run that can't be split, and that before a piece
+  with no room for its trim, wherever they are.
+- Trim doesn't count toward a run's being too short, colliding or being split, or toward the 100 mm of
+  a split run's last piece.
 - The drawing isn't to scale, but keeps the order of the junctions and the joints along each axis. A
   split run is drawn longer if its joints need the room.
 - `--out` may not name the job's file or the table, even if the job comes in by `< file`.
