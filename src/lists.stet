@@ -186,7 +186,7 @@ pub fn cutting_plan(fitted: Plan) -> Table? {
     for k, piece in pulled.pieces {
       left = sawing.left_after(left, piece, fitted.cutting_plan.saw)
       var cells: List<Text> = if k == 0 { heading } else { ["", "", ""] }
-      cells.append([piece.name, "{piece.cut}", "{left}"])
+      cells.append([piece.name, "{piece.sawn}", "{left}"])
       rows.push(Row { cells })
     }
   }

@@ -350,7 +350,7 @@ fn pieces_to_cut(pipes: [Pipe]) -> List<Wanted> {
         result.get(cuts_before(i, pipes) + k) is some(wanted)
           and wanted.name == pipe.piece_name(i, k)
           and wanted.diameter == pipe.run.diameter
-          and wanted.cut == cut
+          and wanted.sawn == cut
       }
     }
   }
@@ -358,7 +358,7 @@ fn pieces_to_cut(pipes: [Pipe]) -> List<Wanted> {
   claim every wanted in result {
     any pipe in pipes {
       pipe.run.diameter == wanted.diameter
-        and any piece in pipe.pieces { piece.cut == :length(wanted.cut) }
+        and any piece in pipe.pieces { piece.cut == :length(wanted.sawn) }
     }
   }
 
@@ -369,7 +369,7 @@ fn pieces_to_cut(pipes: [Pipe]) -> List<Wanted> {
     if pipe.cut is :too_short(_) { continue }
     for k, piece in pipe.pieces {
       :length(cut) = piece.cut else panic("no piece of a run that can be cut is too short")
-      wanted.push(Wanted { name: pipe.piece_name(i, k), diameter: pipe.run.diameter, cut })
+      wanted.push(Wanted { name: pipe.piece_name(i, k), diameter: pipe.run.diameter, sawn: cut })
     }
   }
 

@@ -1,12 +1,12 @@
 // Works out which stock lengths to pull, and which pieces to saw from each.
 import ./catalog { Catalog, StockLength }
-import ./cutting { Mm }
+import ./cutting { Mm, Span }
 
 // How much pipe each cut wastes.
 pub type Saw = Int where 0 <= it <= 10
 
-// A piece to cut, under its name in the cut list.
-pub data Wanted { name: Text, diameter: Mm, cut: Mm }
+// A piece to cut, under its name in the cut list. `sawn` is its length as it leaves the shop.
+pub data Wanted { name: Text, diameter: Mm, sawn: Span }
 
 // One length off the rack, and its pieces in the order that they're cut.
 pub data Pulled { stock: StockLength, pieces: List<Wanted> }
@@ -15,10 +15,10 @@ pub data Pulled { stock: StockLength, pieces: List<Wanted> }
 pub data CuttingPlan { saw: Saw, diameters: List<Mm>, lengths: List<Pulled> }
 
 // What remains of a length once a piece is cut from it.
-pub fn left_after(left: Int, piece: Wanted, saw: Saw) -> Int { max(left - piece.cut - saw, 0) }
+pub fn left_after(left: Int, piece: Wanted, saw: Saw) -> Int { max(left - piece.sawn - saw, 0) }
 
 // How much pipe the pieces take, with a cut of the saw between each two.
-spec fn room_for(pieces: [Wanted], saw: Int) -> Int { pieces.sum(piece => piece.cut + saw) - saw }
+spec fn room_for(pieces: [Wanted], saw: Int) -> Int { pieces.sum(piece => piece.sawn + saw) - saw }
 
 spec fn yields(sold: StockLength, pieces: [Wanted], saw: Int) -> Bool {
   room_for(pieces, saw) <= sold.length and every piece in pieces { piece.diameter == sold.diameter }
@@ -51,13 +51,13 @@ pub spec fn supplies(lengths: [Pulled], pieces: [Wanted], stock: Catalog, saw: I
 }
 
 // The diameter has a length that's at least this long, unless it isn't sold in lengths.
-pub spec fn fits_stock(diameter: Mm, cut: Int, stock: Catalog) -> Bool {
-  if stock.longest(diameter) is some(longest) { cut <= longest.length } else { true }
+pub spec fn fits_stock(diameter: Mm, sawn: Int, stock: Catalog) -> Bool {
+  if stock.longest(diameter) is some(longest) { sawn <= longest.length } else { true }
 }
 
 // A diameter that isn't sold in lengths is left out.
 pub fn arrange(pieces: [Wanted], stock: Catalog, saw: Saw) -> CuttingPlan {
-  proved require every piece in pieces { fits_stock(piece.diameter, piece.cut, stock) }
+  proved require every piece in pieces { fits_stock(piece.diameter, piece.sawn, stock) }
   claim result.saw == saw and supplies(result.lengths, pieces, stock, saw)
 
   diameters = Set.of(stock.lengths.map(sold => sold.diameter)).keys().sorted()
@@ -80,7 +80,7 @@ pub fn arrange(pieces: [Wanted], stock: Catalog, saw: Saw) -> CuttingPlan {
 }
 
 fn lengths_of(diameter: Mm, pieces: [Wanted], stock: Catalog, saw: Saw) -> List<Pulled> {
-  proved require every piece in pieces { fits_stock(piece.diameter, piece.cut, stock) }
+  proved require every piece in pieces { fits_stock(piece.diameter, piece.sawn, stock) }
   claim every pulled in result { is_well_chosen(pulled, stock, saw) }
   claim every piece: Wanted {
     times_cut(piece, result)
@@ -88,14 +88,14 @@ fn lengths_of(diameter: Mm, pieces: [Wanted], stock: Catalog, saw: Saw) -> List<
   }
 
   longest = stock.longest(diameter) else panic("the diameter came from the stock")
-  own = pieces.filter(piece => piece.diameter == diameter).sorted_by(piece => -piece.cut)
+  own = pieces.filter(piece => piece.diameter == diameter).sorted_by(piece => -piece.sawn)
   first_fit(own, longest.length, saw)
     .map(group => Pulled { stock: shortest_for(group, diameter, stock, saw), pieces: group })
 }
 
 // Puts each piece in the first length that has enough left, and returns each length's pieces.
 fn first_fit(pieces: [Wanted], length: Mm, saw: Saw) -> List<List<Wanted>> {
-  proved require every piece in pieces { piece.cut <= length }
+  proved require every piece in pieces { piece.sawn <= length }
   claim every group in result { room_for(group, saw) <= length }
   claim every group in result {
     group.size > 0 and every piece in group { pieces.has(piece) }
@@ -115,8 +115,8 @@ fn first_fit(pieces: [Wanted], length: Mm, saw: Saw) -> List<List<Wanted>> {
 
     // A length that couldn't take the last piece can't take another like it. Without this, each
     // whole length of a split run would search all of the others.
-    if i > 0 and piece.cut != pieces[i - 1].cut { at = 0 }
-    while at < left.size and left[at] < piece.cut { at += 1 }
+    if i > 0 and piece.sawn != pieces[i - 1].sawn { at = 0 }
+    while at < left.size and left[at] < piece.sawn { at += 1 }
     if at == left.size {
       groups.push([])
       left.push(length)
@@ -135,7 +135,7 @@ fn shortest_for(pieces: [Wanted], diameter: Mm, stock: Catalog, saw: Saw) -> Sto
     sold.diameter == diameter and room_for(pieces, saw) <= sold.length
   }
 
-  needed = pieces.sum(piece => piece.cut + saw) - saw
+  needed = pieces.sum(piece => piece.sawn + saw) - saw
   stock.lengths
       .filter(sold => sold.diameter == diameter and sold.length >= needed)
       .min_by(sold => sold.length)

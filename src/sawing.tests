@@ -14,7 +14,7 @@ fn rack(lengths: [(Mm, Mm)]) -> Catalog {
 
 // The names are 1, 2 and so on.
 fn wanted(cuts: [(Mm, Mm)]) -> List<Wanted> {
-  List.filled_by(cuts.size, i => Wanted { name: "{i + 1}", diameter: cuts[i].0, cut: cuts[i].1 })
+  List.filled_by(cuts.size, i => Wanted { name: "{i + 1}", diameter: cuts[i].0, sawn: cuts[i].1 })
 }
 
 // Each length in 22 mm as its code and its pieces' names.
@@ -54,8 +54,8 @@ test "the plan doesn't always use the fewest lengths" {
 fn can_cut(length: Int, pieces: [Wanted], saw: Int) -> Bool {
   var left = length
   for piece in pieces {
-    if left < piece.cut { return false }
-    left = max(left - piece.cut - saw, 0)
+    if left < piece.sawn { return false }
+    left = max(left - piece.sawn - saw, 0)
   }
 
   true
@@ -70,7 +70,7 @@ fn arrange_slowly(pieces: [Wanted], lengths: [StockLength], saw: Int) -> List<Pu
     var groups = List<List<Wanted>>()
     for cut in reverse 1..=longest.length {
       for piece in pieces {
-        if piece.diameter != diameter or piece.cut != cut { continue }
+        if piece.diameter != diameter or piece.sawn != cut { continue }
         match groups.find_where(group => can_cut(longest.length, group + [piece], saw)) {
           some(at) => groups[at].push(piece)
           none => groups.push([piece])
