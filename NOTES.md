@@ -4,7 +4,7 @@
 - **What should happen when the trim makes a piece longer than the longest stock?** No length yields
   such a piece, which rule 10 forbids, so today the job is refused, and the piece is named. This isn't
   rare: a job that starts with `north 4 m`, in 3 m lengths, has a whole length at its open end, so any
-  `--trim` refuses it. The clerk can say `north 1 m, north 3 m` instead. The program could move or add
+  `--trim` refuses it. The clerk can say `north 2 m, north 2 m` instead. The program could move or add
   a joint itself, but the cut list's figures and the fittings aren't to change. Or it could leave less
   trim there, but a piece that comes up short is scrap.
 

@@ -6,6 +6,9 @@ pub type Mm = Int where 1 <= it <= 1_000_000_000
 // A measurement that may be the sum of several parts.
 pub type Span = Int where it >= 1
 
+// What's left on each open end of a piece, to be cut off on site.
+pub type Trim = Int where 0 <= it <= 300
+
 // One opening of a fitting.
 pub data Socket {
   diameter: Mm,  // of the pipe that it takes

@@ -1,7 +1,7 @@
 // Fits a whole job: the parts at each junction, and the pieces of pipe for each run.
 import ./assembly { Assembly, Joint }
 import ./catalog { Catalog }
-import ./cutting { Cut, End, Mm }
+import ./cutting { Cut, End, Mm, Span, Trim }
 import ./job { Job, JobError, Run, Spot }
 import ./junction { Arm, Role }
 import ./sawing { CuttingPlan, Saw, Wanted }
@@ -45,6 +45,7 @@ pub data Plan {
   junctions: List<Junction>,
   joints: List<Spot>,
   pipes: List<Pipe>,
+  trim: Trim,
   cutting_plan: CuttingPlan,
 }
 
@@ -82,6 +83,26 @@ fn end_at(end: Meeting?) -> End {
 fn Piece.new(stated: Mm, take start: Meeting?, take finish: Meeting?) -> Piece {
   cut = cutting.cut(stated, end_at(start), end_at(finish))
   Piece { stated, start, finish, cut }
+}
+
+// The piece's extra, for both of its ends together.
+pub fn Piece.extra(self, trim: Trim) -> Int {
+  (if @start is none { trim } else { 0 }) + (if @finish is none { trim } else { 0 })
+}
+
+// There's none if the piece is too short to be cut.
+pub fn Piece.sawn(self, trim: Trim) -> Span? {
+  :length(cut) = @cut else return none
+  cut + @extra(trim)
+}
+
+// These two measure a piece for the claims.
+pub spec fn open_ends_of(piece: Piece) -> Int {
+  (if piece.start is none { 1 } else { 0 }) + (if piece.finish is none { 1 } else { 0 })
+}
+
+pub spec fn is_sawn_to(piece: Piece, sawn: Int, trim: Int) -> Bool {
+  piece.cut is :length(cut) and sawn == cut + open_ends_of(piece) * trim
 }
 
 fn Pipe.new(run: Run, take start: Meeting?, take finish: Meeting?) -> Pipe {
@@ -262,7 +283,7 @@ spec fn is_cut_to_stock(index: Int, pipe: Pipe, junctions: [Junction], stock: Ca
   }
 }
 
-pub fn make(work: Job, stock: Catalog, saw: Saw = 0) -> Plan {
+pub fn make(work: Job, stock: Catalog, saw: Saw = 0, trim: Trim = 0) -> Plan {
   // No run is dropped, added or changed.
   claim if succeeds { result.pipes.map(pipe => pipe.run) == work.runs }
   claim if succeeds {
@@ -296,8 +317,14 @@ pub fn make(work: Job, stock: Catalog, saw: Saw = 0) -> Plan {
   }
 
   claim if succeeds {
-    result.cutting_plan.saw == saw
-      and sawing.supplies(result.cutting_plan.lengths, pieces_to_cut(result.pipes), stock, saw)
+    result.trim == trim
+      and result.cutting_plan.saw == saw
+      and sawing.supplies(
+        result.cutting_plan.lengths,
+        pieces_to_cut(result.pipes, trim),
+        stock,
+        saw,
+      )
   }
 
   runs = work.runs
@@ -329,8 +356,25 @@ pub fn make(work: Job, stock: Catalog, saw: Saw = 0) -> Plan {
   spec whole = pipes
   joints = split_long_runs(runs, edit pipes, edit junctions, stock)
   proof splitting_keeps_ends(whole, pipes, own, junctions, runs, stock)
-  cutting_plan = sawing.arrange(pieces_to_cut(pipes), stock, saw)
-  Plan { title: work.title, junctions, joints, pipes, cutting_plan }
+  check_room_for_trim(pipes, trim, stock)
+  cutting_plan = sawing.arrange(pieces_to_cut(pipes, trim), stock, saw)
+  Plan { title: work.title, junctions, joints, pipes, trim, cutting_plan }
+}
+
+// Runs are split without regard to the trim, so it can make a piece that no length yields.
+fn check_room_for_trim(pipes: [Pipe], trim: Trim, stock: Catalog) {
+  claim succeeds == every pipe in pipes { can_be_sawn(pipe, trim, stock) }
+
+  for i, pipe in pipes {
+    longest = stock.longest(pipe.run.diameter)?.length else continue
+    for k, piece in pipe.pieces {
+      if piece.sawn(trim) is some(sawn) and sawn > longest {
+        problem = "run {pipe.piece_name(i, k)} is {sawn} mm with its trim, which is too long for one {longest} mm length"
+        advice = "give less --trim, or say it as runs in line, with a short one at each open end"
+        fail JobError { line: pipe.run.line, message: "{problem}: {advice}" }
+      }
+    }
+  }
 }
 
 // How many pieces are cut for the runs before this one.
@@ -341,16 +385,16 @@ spec fn cuts_before(run: Int, pipes: [Pipe]) -> Int {
 }
 
 // These are in the cut list's order. A run that's too short takes no pipe.
-fn pieces_to_cut(pipes: [Pipe]) -> List<Wanted> {
+fn pieces_to_cut(pipes: [Pipe], trim: Trim) -> List<Wanted> {
   // The claim about the cutting plan calls this too, so it has to be right by itself.
   claim result.size == cuts_before(pipes.size, pipes)
   claim every i, pipe in pipes {
     every k, piece in pipe.pieces {
-      if piece.cut is :length(cut) {
+      if piece.cut is :length(_) {
         result.get(cuts_before(i, pipes) + k) is some(wanted)
           and wanted.name == pipe.piece_name(i, k)
           and wanted.diameter == pipe.run.diameter
-          and wanted.sawn == cut
+          and is_sawn_to(piece, wanted.sawn, trim)
       }
     }
   }
@@ -358,7 +402,7 @@ fn pieces_to_cut(pipes: [Pipe]) -> List<Wanted> {
   claim every wanted in result {
     any pipe in pipes {
       pipe.run.diameter == wanted.diameter
-        and any piece in pipe.pieces { piece.cut == :length(wanted.sawn) }
+        and any piece in pipe.pieces { is_sawn_to(piece, wanted.sawn, trim) }
     }
   }
 
@@ -368,8 +412,8 @@ fn pieces_to_cut(pipes: [Pipe]) -> List<Wanted> {
 
     if pipe.cut is :too_short(_) { continue }
     for k, piece in pipe.pieces {
-      :length(cut) = piece.cut else panic("no piece of a run that can be cut is too short")
-      wanted.push(Wanted { name: pipe.piece_name(i, k), diameter: pipe.run.diameter, sawn: cut })
+      sawn = piece.sawn(trim) else panic("no piece of a run that can be cut is too short")
+      wanted.push(Wanted { name: pipe.piece_name(i, k), diameter: pipe.run.diameter, sawn })
     }
   }
 
@@ -390,7 +434,7 @@ fn split_long_runs(
   claim if succeeds { has_joints_after(old junctions, junctions, runs, stock) }
   claim if succeeds {
     every i, pipe in pipes {
-      is_cut_to_stock(i, pipe, junctions, stock) and can_be_sawn(pipe, stock)
+      is_cut_to_stock(i, pipe, junctions, stock) and can_be_sawn(pipe, 0, stock)
     }
   }
 
@@ -402,7 +446,7 @@ fn split_long_runs(
     invariant has_joints_after(old junctions, junctions, runs, stock)
     invariant every k, pipe in pipes {
       if k < i {
-        is_cut_to_stock(k, pipe, junctions, stock) and can_be_sawn(pipe, stock)
+        is_cut_to_stock(k, pipe, junctions, stock) and can_be_sawn(pipe, 0, stock)
       } else {
         pipe.pieces.size == 1
       }

@@ -114,7 +114,9 @@ test "every junction among nested branches gets a fitting of its shape and sizes
   expect made == work.wanted.sorted_by(wanted => wanted.node)
 }
 
-fn from_lengths(text: Str) -> Plan { make(job.read(text), catalog.read(samples.lengths_table)) }
+fn from_lengths(text: Str, trim: Trim = 0) -> Plan {
+  make(job.read(text), catalog.read(samples.lengths_table), trim: trim)
+}
 
 test "a run is split just when its cut length is more than the longest stock" {
   fitted = from_lengths("22 mm pipe, north 3012 mm, east 3025 mm, up 10 mm, east 2500 mm")
@@ -181,4 +183,66 @@ test "a split run is fitted just as its pieces would be, if they were said one b
   }
 
   expect fitted.joints.size == fitted.pipes.sum(pipe => pipe.pieces.size - 1)
+}
+
+// The cutting plan's pieces, in the order of their names.
+fn sawn_with(trim: Trim, text: Str) -> List<Int> {
+  from_lengths(text, trim).cutting_plan.lengths
+    .flat_map(pulled => pulled.pieces)
+    .sorted_by(piece => piece.name[..])
+    .map(piece => Int(piece.sawn))
+}
+
+test "a piece is sawn longer for each of its open ends, but not for a tee's spare outlet" {
+  expect sawn_with(30, "north 1950 mm in 22") == [1950 + 60]
+  expect sawn_with(300, "north 600 mm in 22, up 750 mm, a 15 mm branch east 400 mm")
+    == [588 + 300, 729, 387 + 300]
+  expect sawn_with(75, "up 1 m in 22, north 4 m") == [988 + 75, 3000, 986 + 75]
+}
+
+test "a piece and its trim may take up a whole length" {
+  expect sawn_with(50, "north 2900 mm in 22") == [3000]
+  expect sawn_with(50, "up 1 m in 22, north 5964 mm") == [1038, 3000, 3000]
+}
+
+test "a piece that no length yields with its trim is refused, with its line and its name" {
+  (said, line, name, sawn) = each(
+    ("north 2901 mm", 2, "1", 3001),
+    ("north 4 m", 2, "1a", 3050),
+    ("up 1 m\nnorth 2963 mm", 3, "2", 3001),
+    ("up 1 m\nnorth 5965 mm", 3, "2b", 3001),
+  )
+
+  expect from_lengths("22 mm pipe\n{said}\n# end", 50) fails JobError {
+    line,
+    message: "run {name} is {sawn} mm with its trim, which is too long for one 3000 mm length: give less --trim, or say it as runs in line, with a short one at each open end",
+  }
+}
+
+test "a run with no room for its trim is accepted as shorter runs in line" {
+  expect sawn_with(50, "north 2 m in 22, north 2 m") == [1999 + 50, 1999 + 50]
+}
+
+test "a run that can't be split is reported before an earlier one with no room for its trim" {
+  expect from_lengths("north 3 m in 22\nup 80 m", 50) fails JobError { line: 2, .. }
+}
+
+test "trim changes no piece or fitting, and only refuses a job that outgrows the stock" (
+  seed: u64,
+  trim: Trim,
+) {
+  (work, stock) = (Pipework(seed).stretched(), samples.offcut_shop())
+  plain = make(work, stock)
+  has_room = plain.pipes.all(pipe => pipe.pieces.all(piece => {
+    :length(cut) = piece.cut else return true
+    longest = stock.longest(pipe.run.diameter) else return true
+    cut + trim * [piece.start, piece.finish].count(end => end is none) <= longest.length
+  }))
+
+  if has_room {
+    expect Plan { ..make(work, stock, trim: trim), trim: 0, cutting_plan: plain.cutting_plan }
+      == plain
+  } else {
+    expect make(work, stock, trim: trim) fails JobError { .. }
+  }
 }

@@ -144,9 +144,11 @@ spec fn has_joints_after(own: [Junction], all: [Junction], runs: [Run], stock: C
   }
 }
 
-spec fn can_be_sawn(pipe: Pipe, stock: Catalog) -> Bool {
+spec fn can_be_sawn(pipe: Pipe, trim: Int, stock: Catalog) -> Bool {
   every piece in pipe.pieces {
-    if piece.cut is :length(cut) { sawing.fits_stock(pipe.run.diameter, cut, stock) }
+    if piece.cut is :length(cut) {
+      sawing.fits_stock(pipe.run.diameter, cut + open_ends_of(piece) * trim, stock)
+    }
   }
 }
 
