@@ -3,7 +3,7 @@ import printf
 import unicode { Align }
 import ./catalog { Part }
 import ./clash
-import ./cutting { Cut, Mm }
+import ./cutting { Cut, Mm, Trim }
 import ./job { Run }
 import ./plan { Meeting, Piece, Pipe, Plan }
 import ./sawing
@@ -19,11 +19,21 @@ spec fn shows_run(row: Row, name: Str, run: Run, stated: Int) -> Bool {
     and row.cells[3] == "{stated}"
 }
 
-// The row ends with the piece's cut length, or else is flagged and says that it's too short.
+// The row has the piece's cut length, or else is flagged and says that it's too short.
 spec fn shows_cut(row: Row, cut: Cut) -> Bool {
-  match cut {
-    :length(pipe) => not row.is_flagged and row.cells.last() is some(cell) and cell == "{pipe}"
-    :too_short(_) => row.is_flagged and row.cells.last() is some(cell) and cell == "TOO SHORT"
+  row.cells.size > 10 and match cut {
+    :length(pipe) => not row.is_flagged and row.cells[10] == "{pipe}"
+    :too_short(_) => row.is_flagged and row.cells[10] == "TOO SHORT"
+  }
+}
+
+// With no trim, the row ends at its cut length. Otherwise it ends with Trim and Sawn.
+spec fn shows_trim(cells: [Text], piece: Piece, trim: Trim) -> Bool {
+  if trim == 0 { return cells.size == 11 }
+  extra = plan.open_ends_of(piece) * trim
+  cells.size == 13 and match piece.cut {
+    :length(pipe) => cells[11] == "{extra}" and cells[12] == "{pipe + extra}"
+    :too_short(_) => cells[11] == "-" and cells[12] == "-"
   }
 }
 
@@ -46,11 +56,12 @@ spec fn pieces_before(run: Int, pipes: [Pipe]) -> Int {
   pipes[..run].sum(pipe => pipe.pieces.size)
 }
 
-spec fn shows_piece(row: Row, name: Str, run: Run, piece: Piece) -> Bool {
+spec fn shows_piece(row: Row, name: Str, run: Run, piece: Piece, trim: Trim) -> Bool {
   shows_run(row, name, run, piece.stated)
     and shows_cut(row, piece.cut)
     and shows_end(row.cells, 4, piece.start)
     and shows_end(row.cells, 7, piece.finish)
+    and shows_trim(row.cells, piece, trim)
 }
 
 pub fn cut_list(fitted: Plan) -> Table {
@@ -58,7 +69,7 @@ pub fn cut_list(fitted: Plan) -> Table {
   claim every i, pipe in fitted.pipes {
     every k, piece in pipe.pieces {
       result.rows.get(pieces_before(i, fitted.pipes) + k) is some(row)
-        and shows_piece(row, pipe.piece_name(i, k), pipe.run, piece)
+        and shows_piece(row, pipe.piece_name(i, k), pipe.run, piece, fitted.trim)
     }
   }
 
@@ -69,32 +80,40 @@ pub fn cut_list(fitted: Plan) -> Table {
     }
   }
 
-  Table {
-    title: "Cut list (mm)",
-    columns: [
-      ("Run", :right),
-      ("Dia", :right),
-      ("Way", :left),
-      ("Stated", :right),
-      ("From", :left),
-      ("Enters", :right),
-      ("Allow", :right),
-      ("To", :left),
-      ("Enters", :right),
-      ("Allow", :right),
-      ("Cut", :right),
-    ],
-    rows,
-  }
+  var columns: List<(Text, Align)> = [
+    ("Run", :right),
+    ("Dia", :right),
+    ("Way", :left),
+    ("Stated", :right),
+    ("From", :left),
+    ("Enters", :right),
+    ("Allow", :right),
+    ("To", :left),
+    ("Enters", :right),
+    ("Allow", :right),
+    ("Cut", :right),
+  ]
+
+  if fitted.trim > 0 { columns.append([("Trim", :right), ("Sawn", :right)]) }
+  Table { title: "Cut list (mm)", columns, rows }
 }
 
 fn piece_row(name: Str, run: Run, piece: Piece, fitted: Plan) -> Row {
-  claim shows_piece(result, name, run, piece)
+  claim shows_piece(result, name, run, piece, fitted.trim)
+
+  // A piece between two fittings is sawn to its Cut exactly.
+  claim if fitted.trim > 0
+      and piece.start is not none
+      and piece.finish is not none
+      and not result.is_flagged {
+    result.cells[11] == "0" and result.cells[12] == result.cells[10]
+  }
 
   var cells: List<Text> = [name, "{run.diameter}", "{run.direction.name}", "{piece.stated}"]
   cells.append(end_cells(piece.start, fitted))
   cells.append(end_cells(piece.finish, fitted))
   cells.push(cut_cell(piece.cut))
+  if fitted.trim > 0 { cells.append(trim_cells(piece, fitted.trim)) }
   Row { cells, is_flagged: piece.cut is :too_short(_) }
 }
 
@@ -103,6 +122,11 @@ fn cut_cell(cut: Cut) -> Text {
     :length(pipe) => "{pipe}"
     :too_short(_) => "TOO SHORT"
   }
+}
+
+fn trim_cells(piece: Piece, trim: Trim) -> List<Text> {
+  sawn = piece.sawn(trim) else return ["-", "-"]
+  ["{piece.extra(trim)}", "{sawn}"]
 }
 
 fn end_cells(end: Meeting?, fitted: Plan) -> List<Text> {
@@ -124,7 +148,7 @@ pub fn picking_list(fitted: Plan) -> Table {
   for diameter in Set.of(fitted.pipes.map(pipe => pipe.run.diameter)).keys().sorted() {
     pipes = fitted.pipes.filter(pipe => pipe.run.diameter == diameter)
     is_in_lengths = fitted.cutting_plan.diameters.has(diameter)
-    if pipe_row(diameter, pipes, is_in_lengths) is some(row) { rows.push(row) }
+    if pipe_row(diameter, pipes, fitted.trim, is_in_lengths) is some(row) { rows.push(row) }
   }
 
   Table {
@@ -159,13 +183,13 @@ fn tally(parts: [Part]) -> Map<Part, Int> {
 }
 
 // A diameter that's picked in lengths only has a row if some run was left out.
-fn pipe_row(diameter: Mm, pipes: [Pipe], is_in_lengths: Bool) -> Row? {
-  lengths = pipes.filter_map(pipe => if pipe.cut is :length(length) { Int(length) } else { none })
-  left_out = pipes.size - lengths.size
+fn pipe_row(diameter: Mm, pipes: [Pipe], trim: Trim, is_in_lengths: Bool) -> Row? {
+  left_out = pipes.count(pipe => pipe.cut is :too_short(_))
   if is_in_lengths and left_out == 0 { return none }
 
   var quantity = "-", description = "{diameter} mm pipe"
   if not is_in_lengths {
+    lengths = pipes.flat_map(pipe => pipe.pieces.filter_map(piece => piece.sawn(trim)))
     quantity = "{lengths.sum()} mm"
     description.add(", in {lengths.size.with_noun("piece", "pieces")}")
   }
@@ -199,7 +223,7 @@ pub fn cutting_plan(fitted: Plan) -> Table? {
       ("Code", :left),
       ("Length", :right),
       ("Run", :right),
-      ("Cut", :right),
+      (if fitted.trim > 0 { "Sawn" } else { "Cut" }, :right),
       ("Left", :right),
     ],
     rows,

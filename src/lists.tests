@@ -156,3 +156,80 @@ test "the picked lengths are the cutting plan's, and yield each stocked piece ju
   expect picked.map(row => (row.cells[1], number(row.cells[0])))
     == pulled.keys().sorted().map(code => (code, pulled[code]))
 }
+
+test "trim adds two columns, and goes into the total of a diameter with no lengths" {
+  said = "north 1 m in 28, up 100 mm in 22, east 50, down 300"
+  fitted = plan.make(job.read(said), samples.offcut_shop(), trim: 25)
+  expect as_text(fitted) == """
+    Pipe run sketch
+
+    Cut list (mm)
+    Run  Dia  Way    Stated  From             Enters  Allow  To      Enters  Allow        Cut  Trim  Sawn
+      1   28  north    1000  open                  -      0  A: E28      19     16        984    25  1009
+      2   22  up        100  A: E28 + B28-22      16     40  B: E22      16     12         48     0    48
+      3   22  east       50  B: E22               16     12  C: E22      16     12  TOO SHORT     -     -
+      4   22  down      300  C: E22               16     12  open         -      0        288    25   313
+
+    Picking list
+    Quantity  Code     Description
+           1  B28-22   Copper fitting reducer 28 x 22
+           2  E22      Copper elbow 22
+           1  E28      Copper elbow 28
+           1  P22-600  22 mm pipe, 600 mm
+           -  pipe     22 mm pipe, without 1 run too short to cut
+     1009 mm  pipe     28 mm pipe, in 1 piece
+
+    Cutting plan (mm)
+    Pipe  Code     Length  Run  Sawn  Left
+       1  P22-600     600    4   313   287
+                             2    48   239
+
+    Run 3 is too short: it's 50 mm, and its fittings need 56 mm.
+
+    """
+}
+
+test "the longest run that can be said has room for the most trim" {
+  fitted = plan.make(job.read("up 1000000 m in 28"), samples.offcut_shop(), trim: 300)
+  expect cut_list(fitted).rows[0].cells[10..] == ["1000000000", "600", "1000000600"]
+  expect picking_list(fitted).rows[0].cells[0] == "1000000600 mm"
+}
+
+test "trim is only on open ends, and the other lists go by the cut list's Sawn" (
+  seed: u64,
+  saw: sawing.Saw,
+  trim: Trim,
+) {
+  (work, stock) = (Pipework(seed).with_short_ends(), samples.offcut_shop())
+  fitted = plan.make(work, stock, saw, trim)
+  plain = cut_list(plan.make(work, stock, saw))
+  if trim == 0 {
+    expect cut_list(fitted) == plain
+    return
+  }
+
+  rows = cut_list(fitted).rows.map(row => row.cells)
+  expect rows.map(row => copy row[..11]) == plain.rows.map(row => row.cells)
+  for row in rows {
+    extra = trim * row.count(cell => cell == "open")
+    expect row[11..].join(" ")
+      == if row[10] == "TOO SHORT" { "- -" } else { "{extra} {number(row[10]) + extra}" }
+  }
+
+  var sawn = List<(Text, Text)>(), left = 0
+  for row in cutting_plan(fitted)?.rows else [] {
+    [_, _, length, run, piece, remains] = row.cells else panic("a row has 6 cells")
+    if not length.is_empty() { left = number(length) }
+    expect number(piece) <= left
+    left = max(left - number(piece) - saw, 0)
+    expect number(remains) == left
+    sawn.push((run, piece))
+  }
+
+  stocked = rows.filter(row => row[1] != "28" and row[12] != "-")
+  expect sawn.sorted() == stocked.map(row => (row[0], row[12])).sorted()
+
+  total = picking_list(fitted).rows.first_where(row => row.cells[2].starts_with("28 mm pipe"))
+  expect (total.map(row => number(row.cells[0].trim_suffix(" mm"))) else 0)
+    == rows.filter(row => row[1] == "28").sum(row => number(row[12]))
+}

@@ -123,6 +123,16 @@ pub fn Pipework.stretched(self) -> Job {
   Job { title: "Stretched", runs }
 }
 
+// The stretched pipework, but in `offcut_shop` each open end has room for any trim.
+pub fn Pipework.with_short_ends(self) -> Job {
+  var work = @stretched()
+  for i, edit run in work.runs {
+    if i == 0 or @runs.all(other => other.from != i + 1) { run.length = min(@runs[i].length, 200) }
+  }
+
+  work
+}
+
 // Lays a run and all that comes after it. Returns the run's diameter.
 fn Pipework.lay(
   edit self,

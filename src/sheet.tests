@@ -32,6 +32,19 @@ test "the sheet has the cutting plan after the other lists, unless it's empty" (
   }
 }
 
+test "trim adds its columns to the sheet, and leaves the drawing as it was" (
+  seed: u64,
+  corner: Corner,
+) {
+  (work, stock) = (Pipework(seed).with_short_ends(), samples.offcut_shop())
+  fitted = plan.make(work, stock, trim: 40)
+  sheet = render(fitted, corner)
+  cells = lists.cut_list(fitted).rows.flat_map(row => row.cells).join("|")
+  expect words_of(sheet).contains("|Allow|Cut|Trim|Sawn|{cells}|")
+  expect words_of(sheet).contains("|Run|Sawn|Left|") == (lists.cutting_plan(fitted) is not none)
+  expect marks_in(sheet, "drawing") == marks_in(render(plan.make(work, stock), corner), "drawing")
+}
+
 test "the sheet says which corner it's seen from" {
   expect render(planned("up 1 m in 15"), :nw).contains("From the north-west.")
 }
