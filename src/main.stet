@@ -3,6 +3,7 @@ import cli
 import io
 import system
 import ./catalog { TableError }
+import ./cutting { Trim }
 import ./job { JobError }
 import ./lists
 import ./plan { Plan }
@@ -19,6 +20,7 @@ data Options {
   view: Corner?,       // the corner to look from (the clearest if it's left out)
   lists: Bool,         // give just the lists, as plain text
   saw: Saw = 0,        // the millimeters that each cut wastes
+  trim: Trim = 0,      // the millimeters to leave on each open end
 }
 
 Options is cli.Cli {
@@ -26,7 +28,8 @@ Options is cli.Cli {
   fittings as "-f --fittings TABLE",
   out as "-o --out FILE",
   view as "--view",
-  saw as "--saw N"
+  saw as "--saw N",
+  trim as "--trim N"
 }
 
 table Exit    | code: u8 {
@@ -77,7 +80,7 @@ fn load(options: Options) -> Plan {
   {
     check_output_is_no_input(options)
     stock = catalog.read(io.read_text(options.fittings.path()))
-    plan.make(job.read(read_job(options)), stock, options.saw)
+    plan.make(job.read(read_job(options)), stock, options.saw, options.trim)
   } catch failure {
     fail match failure {
       Stop(stop) => stop

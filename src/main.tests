@@ -648,3 +648,216 @@ test "the saw is from 0 to 10, and never changes the cut list" with scenarios {
     }
   })
 }
+
+test "each open end is sawn longer, and the plan goes by Sawn" with scenarios {
+  with_tool(() => {
+    expect lists_in_lengths(
+      "22 mm pipe, north 1.2 m, up 800 mm, a 15 mm branch east 600 mm, back, up 500 mm",
+      "--trim 50",
+    )
+      == printed("""
+        Pipe run sketch
+
+        Cut list (mm)
+        Run  Dia  Way    Stated  From          Enters  Allow  To            Enters  Allow   Cut  Trim  Sawn
+          1   22  north    1200  open               -      0  A: E22            16     12  1188    50  1238
+          2   22  up        800  A: E22            16     12  B: T22-22-15      16      9   779     0   779
+          3   15  east      600  B: T22-22-15      11     13  open               -      0   587    50   637
+          4   22  up        500  B: T22-22-15      16      9  open               -      0   491    50   541
+
+        Picking list
+        Quantity  Code       Description
+               1  E22        Copper elbow 22
+               1  P15-3      15 mm pipe, 3000 mm
+               1  P22-3      Copper tube 22 x 3 m
+               1  T22-22-15  Copper reducing tee 22 x 22 x 15
+
+        Cutting plan (mm)
+        Pipe  Code   Length  Run  Sawn  Left
+           1  P15-3    3000    3   637  2363
+           2  P22-3    3000    1  1238  1762
+                               2   779   983
+                               4   541   442
+        """)
+  })
+}
+
+test "a piece that's open at both ends gets the trim twice, and may take a longer length"
+    with scenarios {
+  with_tool(() => {
+    expect lists_in_lengths("north 1950 mm in 22", "--trim 30") == printed("""
+      Pipe run sketch
+
+      Cut list (mm)
+      Run  Dia  Way    Stated  From  Enters  Allow  To    Enters  Allow   Cut  Trim  Sawn
+        1   22  north    1950  open       -      0  open       -      0  1950    60  2010
+
+      Picking list
+      Quantity  Code   Description
+             1  P22-3  Copper tube 22 x 3 m
+
+      Cutting plan (mm)
+      Pipe  Code   Length  Run  Sawn  Left
+         1  P22-3    3000    1  2010   990
+      """)
+  })
+}
+
+test "a tee's unused outlet gets no trim" with scenarios {
+  with_tool(() => {
+    expect lists_in_lengths(
+      "22 mm pipe, north 600 mm, up 750 mm, a 15 mm branch east 400 mm",
+      "--trim 300",
+    )
+      == printed("""
+        Pipe run sketch
+
+        Cut list (mm)
+        Run  Dia  Way    Stated  From          Enters  Allow  To            Enters  Allow  Cut  Trim  Sawn
+          1   22  north     600  open               -      0  A: E22            16     12  588   300   888
+          2   22  up        750  A: E22            16     12  B: T22-22-15      16      9  729     0   729
+          3   15  east      400  B: T22-22-15      11     13  open               -      0  387   300   687
+
+        Picking list
+        Quantity  Code       Description
+               1  E22        Copper elbow 22
+               1  P15-3      15 mm pipe, 3000 mm
+               1  P22-2      Copper tube 22 x 2 m
+               1  T22-22-15  Copper reducing tee 22 x 22 x 15
+
+        Cutting plan (mm)
+        Pipe  Code   Length  Run  Sawn  Left
+           1  P15-3    3000    3   687  2313
+           2  P22-2    2000    1   888  1112
+                               2   729   383
+        """)
+  })
+}
+
+test "the pieces are ordered by Sawn, and Left falls by it and the saw" with scenarios {
+  with_tool(() => {
+    expect lists_in_lengths("22 mm pipe, north 960 mm, up 1 m, east 970 mm", "--trim 56 --saw 3")
+      == printed("""
+        Pipe run sketch
+
+        Cut list (mm)
+        Run  Dia  Way    Stated  From    Enters  Allow  To      Enters  Allow  Cut  Trim  Sawn
+          1   22  north     960  open         -      0  A: E22      16     12  948    56  1004
+          2   22  up       1000  A: E22      16     12  B: E22      16     12  976     0   976
+          3   22  east      970  B: E22      16     12  open         -      0  958    56  1014
+
+        Picking list
+        Quantity  Code   Description
+               2  E22    Copper elbow 22
+               1  P22-3  Copper tube 22 x 3 m
+
+        Cutting plan (mm)
+        Pipe  Code   Length  Run  Sawn  Left
+           1  P22-3    3000    3  1014  1983
+                               1  1004   976
+                               2   976     0
+        """)
+  })
+}
+
+test "a split run only gets trim on the piece at its open end" with scenarios {
+  with_tool(() => {
+    expect lists_in_lengths("22 mm pipe, up 1 m, north 4 m", "--trim 75") == printed("""
+      Pipe run sketch
+
+      Cut list (mm)
+      Run  Dia  Way    Stated  From    Enters  Allow  To      Enters  Allow   Cut  Trim  Sawn
+        1   22  up       1000  open         -      0  A: E22      16     12   988    75  1063
+       2a   22  north    3013  A: E22      16     12  B: C22      16      1  3000     0  3000
+       2b   22  north     987  B: C22      16      1  open         -      0   986    75  1061
+
+      Picking list
+      Quantity  Code   Description
+             1  C22    Copper coupling 22
+             1  E22    Copper elbow 22
+             2  P22-3  Copper tube 22 x 3 m
+
+      Cutting plan (mm)
+      Pipe  Code   Length  Run  Sawn  Left
+         1  P22-3    3000   2a  3000     0
+         2  P22-3    3000    1  1063  1937
+                            2b  1061   876
+      """)
+  })
+}
+
+test "a short run gets no trim, and a diameter with no lengths totals its Sawn" with scenarios {
+  shop = samples.lengths_table.replace("P15-3,pipe,15,,,3000,", "")
+  with_tool(() => {
+    result = lists_in_lengths(
+      "22 mm pipe, north 1 m, a 15 mm branch up 700 mm, east 400 mm, back, north 20 mm",
+      "--trim 40",
+      shop,
+    )
+    expect result.exit_code == 1
+    expect result.stderr
+      == "piperun: Run 4 is too short: it's 20 mm, and its fittings need 25 mm.\n"
+    expect result.stdout == """
+      Pipe run sketch
+
+      Cut list (mm)
+      Run  Dia  Way    Stated  From          Enters  Allow  To            Enters  Allow        Cut  Trim  Sawn
+        1   22  north    1000  open               -      0  A: T22-22-15      16      9        991    40  1031
+        2   15  up        700  A: T22-22-15      11     13  B: E15            11      9        678     0   678
+        3   15  east      400  B: E15            11      9  open               -      0        391    40   431
+        4   22  north      20  A: T22-22-15      16      9  open               -      0  TOO SHORT     -     -
+
+      Picking list
+      Quantity  Code       Description
+             1  E15        Copper elbow 15
+             1  P22-2      Copper tube 22 x 2 m
+             1  T22-22-15  Copper reducing tee 22 x 22 x 15
+       1109 mm  pipe       15 mm pipe, in 2 pieces
+             -  pipe       22 mm pipe, without 1 run too short to cut
+
+      Cutting plan (mm)
+      Pipe  Code   Length  Run  Sawn  Left
+         1  P22-2    2000    1  1031   969
+
+      Run 4 is too short: it's 20 mm, and its fittings need 25 mm.
+
+      """
+  })
+}
+
+test "a trim of 0 adds no columns" with scenarios {
+  with_tool(() => {
+    expect lists_in_lengths("north 1950 mm in 22", "--trim 0") == printed("""
+      Pipe run sketch
+
+      Cut list (mm)
+      Run  Dia  Way    Stated  From  Enters  Allow  To    Enters  Allow   Cut
+        1   22  north    1950  open       -      0  open       -      0  1950
+
+      Picking list
+      Quantity  Code   Description
+             1  P22-2  Copper tube 22 x 2 m
+
+      Cutting plan (mm)
+      Pipe  Code   Length  Run   Cut  Left
+         1  P22-2    2000    1  1950    50
+      """)
+  })
+}
+
+test "the trim is whole millimeters from 0 to 300" with scenarios {
+  with_tool(() => {
+    for bad in ["--trim 301", "--trim -1", "--trim 2.5", "--trim 50mm", "--trim=", "--trim"] {
+      result = lists_in_lengths("north 1 m in 22", bad)
+      expect result.exit_code == 2 and result.stdout == "" and result.stderr.contains("--trim")
+    }
+  })
+}
+
+test "a whole length at an open end has no room for trim, so the job is refused" with scenarios {
+  with_tool(() => {
+    expect lists_in_lengths("22 mm pipe, north 4 m, up 1 m", "--trim 50") == refused(
+      "line 1 of the job: run 1a is 3050 mm with its trim, which is too long for one 3000 mm length: give less --trim, or say it as runs in line, with a short one at each open end"
+    )
+  })
+}
