@@ -6,7 +6,7 @@ import ./clash
 import ./cutting { Cut, Mm, Trim }
 import ./job { Run }
 import ./plan { Meeting, Piece, Pipe, Plan }
-import ./sawing
+import ./sawing { Pulled, Wanted }
 
 pub data Row { cells: List<Text>, is_flagged: Bool = false }
 pub data Table { title: Text, columns: List<(Text, Align)>, rows: List<Row> }
@@ -201,8 +201,29 @@ fn pipe_row(diameter: Mm, pipes: [Pipe], trim: Trim, is_in_lengths: Bool) -> Row
   Row { cells: [quantity, "pipe", description], is_flagged: left_out > 0 }
 }
 
+// How many pieces are sawn from the lengths before this one.
+spec fn sawn_before(length: Int, lengths: [Pulled]) -> Int {
+  require 0 <= length <= lengths.size
+
+  lengths[..length].sum(pulled => pulled.pieces.size)
+}
+
+spec fn shows_sawn(row: Row, piece: Wanted) -> Bool {
+  row.cells.size == 6 and row.cells[3] == piece.name and row.cells[4] == "{piece.sawn}"
+}
+
 // There's none if no length is pulled.
 pub fn cutting_plan(fitted: Plan) -> Table? {
+  spec lengths = fitted.cutting_plan.lengths
+  claim (result?.rows.size else 0) == sawn_before(lengths.size, lengths)
+  claim if result is some(list) {
+    every i, pulled in lengths {
+      every k, piece in pulled.pieces {
+        list.rows.get(sawn_before(i, lengths) + k) is some(row) and shows_sawn(row, piece)
+      }
+    }
+  }
+
   var rows = List<Row>()
   for i, pulled in fitted.cutting_plan.lengths {
     heading: List<Text> = ["{i + 1}", pulled.stock.part.code, "{pulled.stock.length}"]
