@@ -861,3 +861,93 @@ test "a whole length at an open end has no room for trim, so the job is refused"
     )
   })
 }
+
+const tees_table = """
+  code,kind,size,face,depth,length,description
+  E15,elbow,15,20,11,,Copper elbow 15
+  E22,elbow,22,28,16,,Copper elbow 22
+  T15,tee,15,20,11,,Copper tee 15
+  T22,tee,22,29,16,,Copper tee 22
+  T22-22-15,tee,22x22x15,25x25x24,16x16x11,,Copper reducing tee 22 x 22 x 15
+  T22-15-15,tee,22x15x15,25x23x24,16x11x11,,Copper reducing tee 22 x 15 x 15
+  C22,coupling,22,17,16,,Copper coupling 22
+  P22-3,pipe,22,,,3000,Copper tube 22 x 3 m
+  P22-2,pipe,22,,,2000,Copper tube 22 x 2 m
+  P15-3,pipe,15,,,3000,Copper tube 15 x 3 m
+  """
+
+fn lists_with_tees(said: Str, options: Str = "") -> CommandResult {
+  lists_in_lengths(said, options, tees_table)
+}
+
+test "back goes to the right tee after back, off the tee" with scenarios {
+  said = """
+    22 mm pipe, north 2 m
+    a 15 mm branch up 1 m, branch east 1 m, branch north 1 m
+    back, {each("off the tee", "on the branch")}, east 1 m
+    back, back, straight on 1 m
+    """
+  with_tool(() => {
+    expect lists_with_tees(said) == printed("""
+      Pipe run sketch
+
+      Cut list (mm)
+      Run  Dia  Way    Stated  From          Enters  Allow  To            Enters  Allow   Cut
+        1   22  north    2000  open               -      0  A: T22-22-15      16      9  1991
+        2   15  up       1000  A: T22-22-15      11     13  B: T15            11      9   978
+        3   15  east     1000  B: T15            11      9  C: T15            11      9   982
+        4   15  north    1000  C: T15            11      9  open               -      0   991
+        5   15  east     1000  C: T15            11      9  open               -      0   991
+        6   22  north    1000  A: T22-22-15      16      9  open               -      0   991
+
+      Picking list
+      Quantity  Code       Description
+             2  P15-3      Copper tube 15 x 3 m
+             1  P22-3      Copper tube 22 x 3 m
+             2  T15        Copper tee 15
+             1  T22-22-15  Copper reducing tee 22 x 22 x 15
+
+      Cutting plan (mm)
+      Pipe  Code   Length  Run   Cut  Left
+         1  P15-3    3000    4   991  2009
+                             5   991  1018
+                             3   982    36
+         2  P15-3    3000    2   978  2022
+         3  P22-3    3000    1  1991  1009
+                             6   991    18
+      """)
+  })
+}
+
+test "back to the main is still read after back, off the tee" with scenarios {
+  said = "22 mm pipe, north 2 m, branch left 1 m, back, off the tee, north 1 m, branch left 600 mm in 15, back to the main, north 500 mm"
+  with_tool(() => {
+    expect lists_with_tees(said) == printed("""
+      Pipe run sketch
+
+      Cut list (mm)
+      Run  Dia  Way    Stated  From          Enters  Allow  To            Enters  Allow   Cut
+        1   22  north    2000  open               -      0  A: T22            16     13  1987
+        2   22  west     1000  A: T22            16     13  open               -      0   987
+        3   22  north    1000  A: T22            16     13  B: T22-22-15      16      9   978
+        4   15  west      600  B: T22-22-15      11     13  open               -      0   587
+        5   22  north     500  B: T22-22-15      16      9  open               -      0   491
+
+      Picking list
+      Quantity  Code       Description
+             1  P15-3      Copper tube 15 x 3 m
+             1  P22-2      Copper tube 22 x 2 m
+             1  P22-3      Copper tube 22 x 3 m
+             1  T22        Copper tee 22
+             1  T22-22-15  Copper reducing tee 22 x 22 x 15
+
+      Cutting plan (mm)
+      Pipe  Code   Length  Run   Cut  Left
+         1  P15-3    3000    4   587  2413
+         2  P22-3    3000    1  1987  1013
+                             2   987    26
+         3  P22-2    2000    3   978  1022
+                             5   491   531
+      """)
+  })
+}
