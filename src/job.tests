@@ -195,6 +195,10 @@ fn Script.say_run(
   is_branch: Bool,
   may_have_size: Bool = true,
 ) -> Walker {
+  if @phrases.last() is some(last) and last.starts_with("back") and rng.chance(0.5) {
+    @phrases.push(any_of(edit rng, ["off the tee", "on the branch"]))
+  }
+
   (way, meant) = drawn_way(edit rng, walker)
   if meant is none { @is_lost = true }
   direction = meant else :up
@@ -421,6 +425,20 @@ test "speaking of a tee that's already there never adds one, wherever it's said"
         tees = tees_of("{before} {mention} {next} down 1 m")
         expect tees is none or tees == tees_of("{before} {next} down 1 m")
       }
+    }
+  }
+}
+
+test "speaking of the tee between back and a run changes nothing, then or later" {
+  mention = each("off the tee", "on the branch", "go to the tee", "off the tee, on the branch")
+  first = each("", "reduce to 18", "18 mm pipe,", "a tee,", "a 15 mm branch")
+  later = each("", ", back, straight on 1", ", back, back, up 1", ", back to the main, north 1")
+  before = "north 2 m in 22, branch left 1, branch up 1, back, {first}"
+  for second in fragments.filter(fragment => fragment != "back,") {
+    for third in fragments.filter(fragment => fragment != "back,") {
+      after = "{second} {third} west 1 m{later}"
+      link = if mention.contains("to the") { "then" } else { "" }
+      expect runs_of("{before} {mention}, {after}") == runs_of("{before} {link}, {after}")
     }
   }
 }
