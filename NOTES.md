@@ -18,7 +18,8 @@
 6. A tee is at the junction where I said it was, or the job is refused.
 7. A job gives the same sheet whether I say "to a tee" or ", then a tee", and whether I say
    "a 15 mm branch" or "a branch in 15".
-8. Saying "on the branch" or "off the tee" of one that's already there never adds a tee.
+8. Saying "on the branch" or "off the tee" of one that's already there never adds a tee. Between
+   `back` and a run, it never changes the sheet.
 9. Every diameter that I say is taken by a run, or the job is refused.
 10. The lengths on the picking list are just those in the cutting plan, and they yield every piece of
     a stocked diameter exactly once, saw and trim included.
@@ -49,6 +50,9 @@
 - A tee's spare outlet has the diameter of the run that arrives at it.
 - A job is refused if it doubles back, or if three pipes meet at a corner, or four meet at all.
 - `back` restores the diameter and the facing that held before the branch.
+- Between `back` and a run, any `the tee` or `the branch` is the one that `back` has reached, whatever
+  word comes before it. It still needs a run to follow, so `back, off the tee, back` is refused. So is
+  `back off the tee`, with no comma.
 - `back to a tee` and `back to the branch` are refused. They never mean `back, then a tee`.
 - A diameter on its own, after a run and a comma, is refused, since it could belong to either run.
   So is a comma between digits, and a point that could start a number or end a sentence, as in

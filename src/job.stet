@@ -104,7 +104,8 @@ data Phrase {
   length: Mm? = none,
   diameter: Mm? = none,
   is_branch: Bool = false,
-  has_only_tee: Bool = false,  // It's a branch by the word "tee", and "branch" hasn't been said.
+  has_only_tee: Bool = false,   // It's a branch by the word "tee", and "branch" hasn't been said.
+  names_old_tee: Bool = false,  // "The tee" was said of the one that "back" has reached.
   is_back: Bool = false,
   was_half_at_to: Bool = false,  // It had just one of its way and its length at the last "to".
 }
@@ -169,10 +170,26 @@ spec fn has_kind_of(phrase: Phrase, term: Term) -> Bool {
   }
 }
 
+// The term is "the tee" or "the branch", between "back" and the next run's direction or length.
+spec fn is_of_old_tee(term: Term, walk: Walk) -> Bool {
+  :branch(mention) = term else return false
+  mention.is_definite
+    and walk.place.node != walk.runs.size
+    and walk.phrase.way is none
+    and walk.phrase.length is none
+    and not walk.phrase.is_back
+}
+
 fn Walk.hear(edit self, term: Term) {
-  // Each of these is taken into the phrase, and never in place of another of its kind.
+  // Speaking of the tee that "back" has reached starts no branch, and leaves no more to go back to.
+  claim if is_of_old_tee(term, old self) {
+    succeeds and self == Walk { ..old self, phrase: Phrase { ..old @phrase, names_old_tee: true } }
+  }
+
+  // Any other of these is taken into the phrase, and never in place of another of its kind.
   claim if succeeds and term is not :to | :to_branch(_) | :pause | :stop {
-    has_kind_of(@phrase, term) and not has_kind_of(old @phrase, term)
+    is_of_old_tee(term, old self)
+      or (has_kind_of(@phrase, term) and not has_kind_of(old @phrase, term))
   }
 
   // Once there's a tee, "the tee" only starts a branch where there's one already, unless it ends a
@@ -238,7 +255,7 @@ fn Walk.hear(edit self, term: Term) {
     }
     :branch(mention) => {
       @check_is_no_earlier_tee(mention)
-      @start_branch(mention.noun)
+      @hear_of_tee(mention)
     }
     :to => @phrase.was_half_at_to = (@phrase.way is none) != (@phrase.length is none)
     :to_branch(mention) => {
@@ -247,7 +264,7 @@ fn Walk.hear(edit self, term: Term) {
 
       // "Back to a tee" doesn't ask for a new one, so it's left to be refused.
       if not @phrase.is_back { @stop() }
-      @start_branch(mention.noun)
+      @hear_of_tee(mention)
     }
     :back | :back_to_main => {
       @check_sized_branch_has_length()
@@ -270,12 +287,24 @@ fn Walk.check_is_no_earlier_tee(self, mention: Mention) {
   if not mention.is_definite or @phrase.is_branch or @phrase.is_back { return }
 
   // A whole run leads to a new tee, and "back" has led to an old one.
-  if @phrase.is_whole_run() or (@phrase.is_before_run() and @place.node < @runs.size) { return }
+  if @phrase.is_whole_run() or @has_just_gone_back() { return }
 
   if @runs.any(run => run.is_branch) {
     fail unclear(
       `the job already has a tee, so "the tee" or "the branch" is unclear: say "a branch" for a new one, "back" to return, or just the next run to carry on`
     )
+  }
+}
+
+fn Walk.has_just_gone_back(self) -> Bool {
+  @place.node < @runs.size and @phrase.is_before_run() and not @phrase.is_back
+}
+
+fn Walk.hear_of_tee(edit self, mention: Mention) {
+  if mention.is_definite and @has_just_gone_back() {
+    @phrase.names_old_tee = true
+  } else {
+    @start_branch(mention.noun)
   }
 }
 
@@ -353,7 +382,8 @@ fn Walk.end_phrase(edit self) {
     @follows_run = false
   } else if phrase.way is some(way) and phrase.length is some(length) {
     @add_run(way, length)
-  } else if phrase.diameter is some(diameter) and phrase == (Phrase { diameter }) {
+  } else if phrase.diameter is some(diameter)
+      and phrase == (Phrase { diameter, names_old_tee: phrase.names_old_tee }) {
     if @follows_run {
       fail unclear("which run is in {diameter} mm? Say it within that run, or say \"reduce to\"")
     }
@@ -485,7 +515,10 @@ fn Walk.finish(self) {
     }
   }
 
-  if @phrase.is_branch { fail unclear("a branch needs a direction and a length") }
+  if @phrase.is_branch or @phrase.names_old_tee {
+    fail unclear("a branch needs a direction and a length")
+  }
+
   for tee in @tees { tee.check_diameter_was_taken() }
   @place.check_diameter_was_taken()
   if @runs.is_empty() { fail unclear("the job has no runs") }

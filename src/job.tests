@@ -384,14 +384,24 @@ const fragments = [
   "branch up 1 m, back,",
 ]
 
-// Expects two wordings to be read alike, whatever is said on either side of them.
+// Whether no direction or length has been said since "back".
+fn ends_after_back(text: Str) -> Bool {
+  (_, some(since)) = text.cut_text("back,") else return false
+  if since.contains("back,") { return ends_after_back(since) }
+  not ["east", "left", "up", "1 m"].any(word => since.contains(word))
+}
+
+// Expects two wordings to be read alike, whatever is said on either side of them. Just after
+// "back", "the tee" is the one that's there, so both wordings have "the" if the first does.
 fn expect_alike(wording: Str, other: Str) {
+  with_the: Text = if wording.contains("to the") { other.replace(" a ", " the ") } else { other }
   for first in fragments {
     for second in fragments {
       before = "north 2 m in 22 {first} {second}"
+      like = if ends_after_back(before) { with_the[..] } else { other }
       for next in fragments {
         after = "{next} down 1, back, straight on 1"
-        expect runs_of("{before} {wording} {after}") == runs_of("{before} {other} {after}")
+        expect runs_of("{before} {wording} {after}") == runs_of("{before} {like} {after}")
       }
     }
   }
@@ -443,6 +453,13 @@ test "speaking of the tee between back and a run changes nothing, then or later"
   }
 }
 
+test "the tee after back needs a run to follow, and a break before it" {
+  before = "north 2 m in 22, branch left 1, branch up 1"
+  expect understood("{before}, back, off the tee") == "1: a branch needs a direction and a length"
+  expect understood("{before}, {each("back, off the tee, back", "back off the tee")}, west 1")
+    == "1: {back_is_not_alone}"
+}
+
 const the_tee = [
   "the tee", "the branch", "the 15 mm branch", "the 15 mm pipe tee", "the dia 15 tee",
 ]
@@ -454,18 +471,28 @@ test "the tee is refused once a branch has a run, even if that branch has been l
     .contains(already_has_a_tee)
 }
 
-test "the tee is read like a tee if it's the first, ends a whole run or follows back" {
-  before = each(
-    "north 2 m in 22,",
-    "north 2 m in 22, branch left 1, back, off",
-    "north 2 m in 22, branch left 1, back to the tee\nreduce to 18, go to",
-    "north 2 m in 22, branch left 1, branch up 1, back, back at the tee, on",
-    "north 2 m in 22, branch left 1 to",
-  )
-
+test "the tee is read like a tee if it's the first or ends a whole run" {
+  before = each("north 2 m in 22,", "north 2 m in 22, branch left 1 to")
   tee = each("tee", "branch", "15 mm tee")
   after = "down 1, back, north 1"
   expect read("{before} the {tee}, {after}").runs == read("{before} a {tee}, {after}").runs
+}
+
+test "the tee after back is the one that's there, and its size is the next run's" {
+  (back, link, held) = each(
+    ("back,", "off", 22),
+    ("back to the tee\nreduce to 18,", "go to", 18),
+    ("branch up 1, back, back at the tee,", "on", 22),
+  )
+
+  (tee, size) = each(("tee", held), ("branch", held), ("15 mm tee", 15))
+  said = "north 1 m in 28, branch up 1 in 22, north 2 m, branch left 1, {back} {link} the {tee}"
+  heard = understood("{said}, east 1, back, north 1")
+  if held == 18 and size == 15 {
+    expect heard.starts_with("2: a diameter of 18 mm was given")
+  } else {
+    expect heard.ends_with(", 3 east 1000/{size}, 1 north 1000/28")
+  }
 }
 
 test "the is only about the tee if nothing but a size comes between" {
@@ -490,8 +517,11 @@ test "a tee and then its branch are one tee, however they're linked" {
   )
 
   (tee_size, branch_size) = each(("", ""), ("15 mm", ""), ("", "15 mm"))
-  expected = read("{before} {tee_size} {branch_size} tee, up 1 m").runs
   for link in links() {
+    // After "back", it's "a branch" that asks for a second one from that tee.
+    is_second = before.ends_with("off the") and not link.ends_with("the")
+    start: Text = if is_second { before.replace("off the", "a") } else { before }
+    expected = read("{start} {tee_size} {branch_size} tee, up 1 m").runs
     runs = read("{before} {tee_size} tee{link} {branch_size} branch up 1 m").runs
     expect runs.map(run => Run { ..run, line: 1 }) == expected
   }
@@ -683,7 +713,7 @@ test "reduce and increase are read like change, unless they go the wrong way" {
     "north 2 m in 22, a 28 mm branch left 1, back",
     "north 2 m in 22, a 15 mm branch left 1, back,",
     "north 2 m in 22 to a tee,",
-    "north 2 m in 28, change to 22, a 28 mm branch left 1, back, off the tee up 1, back,",
+    "north 2 m in 28, change to 22, a 28 mm branch left 1, back, a branch up 1, back,",
   )
 
   word = each("reduce", "increase")
