@@ -951,3 +951,16 @@ test "back to the main is still read after back, off the tee" with scenarios {
       """)
   })
 }
+
+test "a tee's size doesn't reduce the main" with scenarios {
+  said = each(
+    "22 mm pipe, north 2 m to a 15 mm tee, left 1 m, back, off the 15 mm tee, straight on 1 m",
+    "22 mm pipe, north 2 m, a 15 mm tee, straight on 1 m, back, left 1 m",
+  )
+
+  with_tool(() => {
+    expect lists_with_tees(said) == refused(
+      `line 1 of the job: 15 mm was said of a tee or a branch, but this run goes straight on: leave the size out, or to resize the main, say "straight on 1 m in 15"`
+    )
+  })
+}
