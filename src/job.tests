@@ -580,6 +580,56 @@ test "a 15 mm branch is always read as a branch in 15" {
   expect_alike(wording, other)
 }
 
+// A main that ends going north, and the diameter that holds there.
+const mains = [
+  ("north 2 m in 22,", 22),
+  ("east 1 m in 28, left 2 m in 22 to", 22),
+  ("north 2 m in 22, reduce to 15,", 15),
+  ("north 2 m in 22, a 15 mm branch left 1 m, back,", 22),
+  ("east 1 m in 28, a 15 mm branch left 2 m,", 15),
+]
+
+test "a size that's said of a tee never resizes the run that goes straight on" {
+  (main, held) = each(mains)
+  article = if main.ends_with("back,") { each("a", "off the", "on the", "go to the") } else { "a" }
+  size = each(15, 22, 28)
+  for sized in ["# mm @", "# @", "@ in #", "@ of # mm pipe", "@ dia #", "dia # @", "# mm pipe @"] {
+    if main.ends_with("to") and sized is "dia # @" | "# mm pipe @" { continue }  // at no clear end
+    for noun in ["tee", "branch"] {
+      tee = "{main} {article} {sized.replace("#", "{size}").replace("@", noun)}"
+      for link in ["", ",", " then", "\n"] {
+        for run in ["straight on 1 m", "north 1 m", "1 m, straight ahead", "a branch north 1 m"] {
+          if run.contains("branch") and noun == "branch" and article == "a" { continue }  // twice
+          heard = understood("{tee}{link} {run}")
+          if size == held {
+            expect heard.ends_with(" north 1000/{held}")
+          } else {
+            expect heard.contains("{size} mm was said of a tee") and heard.contains("straight on")
+          }
+        }
+
+        if not main.contains("reduce") {
+          expect understood("{tee}{link} right 1 m").ends_with(" east 1000/{size}")
+        }
+      }
+    }
+  }
+}
+
+test "a size that's said of the run or the pipe still reduces the main at a tee" {
+  tee = each("a tee,", "branch left 1 m, back,", "branch left 1 m, back, off the tee,")
+  run = each(
+    "straight on 1 m in 15",
+    "1 m of 15 north",
+    "15 mm pipe, straight on 1 m",
+    "in 15, straight on 1 m",
+    "reduce to 15, straight on 1 m",
+    "change to 15 north 1 m",
+  )
+
+  expect understood("north 2 m in 22, {tee} {run}").ends_with(" north 1000/15")
+}
+
 test "a branch's size is never its length, nor the unit of the next" {
   expect understood("north 2 m in 22, a 15 mm branch left one")
     == "0 north 2000/22, 1+ west 1000/15"
