@@ -25,6 +25,7 @@
     a stocked diameter exactly once, saw and trim included.
 11. Trim is only ever left at an open end. A piece between two fittings is sawn to its Cut exactly.
 12. A piece's Sawn is the same in the cut list and in the cutting plan.
+13. A size that I say of a tee or a branch never resizes the run that goes straight on.
 
 ## Other rules
 - A bare number, as in "up one", takes the unit of the length before it. The clerk is asked to say the
@@ -63,8 +64,8 @@
   that waits at a tee may be said again after `back`.
 - A diameter that no run takes is refused at the line where it's replaced or left behind, or where the
   job ends. The message also gives the line where it was said.
-- Between "a tee" and its run, `reduce to` and `increase to` size the branch, and are judged against the
-  main's diameter.
+- Between "a tee" and its run, `reduce to` and `increase to` size that run, even if it goes straight on,
+  and are judged against the main's diameter.
 - A line of the job ends at a line feed, a carriage return or both, and at any other forced break,
   such as a form feed or a word processor's soft line break.
 - A length is never rounded: a fraction of a millimeter is refused. So is any measurement over

@@ -103,6 +103,7 @@ data Phrase {
   way: Way? = none,
   length: Mm? = none,
   diameter: Mm? = none,
+  is_tees_size: Bool = false,  // The diameter was said of a tee or a branch.
   is_branch: Bool = false,
   has_only_tee: Bool = false,   // It's a branch by the word "tee", and "branch" hasn't been said.
   names_old_tee: Bool = false,  // "The tee" was said of the one that "back" has reached.
@@ -162,7 +163,7 @@ const back_is_not_alone = `"back" returns to the last tee, and has to be said on
 spec fn has_kind_of(phrase: Phrase, term: Term) -> Bool {
   match term {
     :length(_) => phrase.length is not none
-    :diameter(_) | :reduce_to(_) | :increase_to(_) => phrase.diameter is not none
+    :diameter(_) | :tee_size(_) | :reduce_to(_) | :increase_to(_) => phrase.diameter is not none
     :way(_) => phrase.way is not none
     :branch(mention) => phrase.is_branch and (mention.noun is :tee or not phrase.has_only_tee)
     :back | :back_to_main => phrase.is_back
@@ -204,8 +205,9 @@ fn Walk.hear(edit self, term: Term) {
   }
 
   // A diameter that's heard is kept, and none that was kept is lost.
-  claim if succeeds and term is :diameter(said) | :reduce_to(said) | :increase_to(said) {
-    @phrase.diameter == said
+  claim if succeeds
+      and term is :diameter(said) | :tee_size(said) | :reduce_to(said) | :increase_to(said) {
+    @phrase.diameter == said and (term is not :tee_size(_) or @phrase.is_tees_size)
   }
 
   claim every diameter: Mm {
@@ -231,6 +233,10 @@ fn Walk.hear(edit self, term: Term) {
       @phrase.length = terms.millimeters(quantity.amount, unit)
     }
     :diameter(diameter) => @phrase.add_diameter(diameter)
+    :tee_size(diameter) => {
+      @phrase.add_diameter(diameter)
+      @phrase.is_tees_size = true
+    }
     :reduce_to(diameter) => {
       if @place.diameter is some(held) and diameter > held {
         fail goes_wrong_way("reduce", diameter, held)
@@ -433,10 +439,21 @@ fn Walk.add_run(edit self, way: Way, length: Mm) {
     }
   }
 
+  // A tee's size never resizes the run that goes straight on.
+  claim if succeeds and (old @phrase).is_tees_size and @runs.last() is some(run) {
+    if means(:straight, run.direction, old self) { run.diameter == (old @place).diameter }
+  }
+
   direction = @direction(way)
   diameter = @phrase.diameter
     else @place.diameter
     else fail unclear(`the first run needs a diameter, as in "22 mm pipe"`)
+  if @phrase.is_tees_size and @place.diameter != diameter and @arriving() == direction {
+    fail unclear(
+      "{diameter} mm was said of a tee or a branch, but this run goes straight on: leave the size out, or to resize the main, say \"straight on 1 m in {diameter}\""
+    )
+  }
+
   if @place.untaken?.diameter == diameter { @place.untaken = none }
   if @phrase.is_branch {
     if @runs.is_empty() { fail unclear("a branch needs a run to come off") }
@@ -473,6 +490,8 @@ spec fn means(way: Way, direction: Direction, walk: Walk) -> Bool {
   }
 }
 
+fn Walk.arriving(self) -> Direction? { @runs.get(@place.node - 1).map(run => run.direction) }
+
 fn Walk.direction(self, way: Way) -> Direction {
   claim if succeeds { means(way, result, self) }
   claim if fails {
@@ -484,7 +503,7 @@ fn Walk.direction(self, way: Way) -> Direction {
     :toward(direction) => return direction
     :left => left
     :right => left.map(direction => direction.opposite())
-    :straight => @runs.get(@place.node - 1).map(run => run.direction)
+    :straight => @arriving()
   }
 
   relative else fail unclear("the pipe isn't facing any way yet: say north, east, south or west")
@@ -493,7 +512,8 @@ fn Walk.direction(self, way: Way) -> Direction {
 // Whoever says "a 600 mm branch to the left" may think that they've given its length.
 fn Walk.check_sized_branch_has_length(self) {
   diameter = @phrase.diameter else return
-  if @phrase.is_branch and @phrase.way is not none and @phrase.length is none {
+  is_of_branch = @phrase.is_branch or @phrase.is_tees_size
+  if is_of_branch and @phrase.way is not none and @phrase.length is none {
     fail unclear(
       "a run has a direction, but no length ({diameter} mm is the branch's diameter: add a length, as in \"a 15 mm tee, left 1 m\")"
     )

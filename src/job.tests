@@ -638,6 +638,11 @@ test "a branch's size is never its length, nor the unit of the next" {
     .starts_with("1: a run has a direction, but no length (600 mm is the branch's diameter")
 }
 
+test "nor is the size of the tee that back has reached" {
+  expect understood("north 2 m in 22, branch left 1, back, the 600 mm branch to the right")
+    .starts_with("1: a run has a direction, but no length (600 mm is the branch's diameter")
+}
+
 test "a tee with a size has to be at a clear end of its run too" {
   expect understood("north 2 m in 22 {each("a", "to", "")} 15 mm tee, up 1 m")
     .starts_with("1: a tee could be at either end")
@@ -653,8 +658,8 @@ fn Saying.words(self) -> Text {
     :alone(diameter) => "change to {diameter}"
     :run(some(diameter)) => "up 1 m in {diameter}"
     :run(none) => "up 1 m"
-    :branch(some(diameter)) => "a {diameter} mm branch, east 1 m"
-    :branch(none) => "branch east 1 m"
+    :branch(some(diameter)) => "a {diameter} mm branch, left 1 m"
+    :branch(none) => "branch left 1 m"
     :back => "back"
   }
 }

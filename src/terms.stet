@@ -16,6 +16,7 @@ pub data Mention {
 pub type Term =
   | length(Quantity)
   | diameter(Mm)
+  | tee_size(Mm)  // a diameter that's said of a tee or a branch, right beside that word
   | reduce_to(Mm)
   | increase_to(Mm)
   | way(Way)
@@ -37,9 +38,9 @@ pub fn read_line(line: Str) -> List<Term> {
     if words.quantity() is some(quantity) {
       if quantity.unit is none | some(:mm) and Noun.from_name(words.peek()) is some(noun) {
         _ = words.next()
-        terms.extend([branch(Mention { noun, is_definite }, ends_run), :diameter(size(quantity))])
+        terms.extend([branch(Mention { noun, is_definite }, ends_run), :tee_size(size(quantity))])
       } else if words.accept("pipe") {
-        terms.push(:diameter(size(quantity)))
+        terms.push(diameter_before(words.peek(), size(quantity)))
         is_after_the = is_definite
       } else {
         terms.push(:length(quantity))
@@ -51,7 +52,11 @@ pub fn read_line(line: Str) -> List<Term> {
     word = words.next()
     match word {
       "in" | "of" | "diameter" | "dia" => {
-        terms.push(:diameter(size_after(word, edit words)))
+        follows_tee = Noun.from_name(words.peek_back(2)) is not none
+        diameter = size_after(word, edit words)
+        terms.push(
+          if follows_tee { :tee_size(diameter) } else { diameter_before(words.peek(), diameter) }
+        )
         is_after_the = is_definite
       }
       "reduce" | "increase" | "change" => {
@@ -97,6 +102,10 @@ fn is_after_to_a(words: Words) -> Bool {
 
 fn branch(mention: Mention, ends_run: Bool) -> Term {
   if ends_run { :to_branch(mention) } else { :branch(mention) }
+}
+
+fn diameter_before(word: Str, diameter: Mm) -> Term {
+  if Noun.from_name(word) is none { :diameter(diameter) } else { :tee_size(diameter) }
 }
 
 table resize(word: Str, diameter: Mm) -> Term {
