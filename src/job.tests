@@ -650,6 +650,16 @@ test "a tee with a size has to be at a clear end of its run too" {
     .starts_with(`1: a run needs its direction and its length before "to a tee"`)
 }
 
+test "and a half meter starts a new run, but and a half alone doesn't" {
+  expect understood("22 mm pipe, east 1 m and a half meter up") == "0 east 1000/22, 1 up 500/22"
+  expect understood("22 mm pipe, east 1 m and a half, up 1 m") == "0 east 1500/22, 1 up 1000/22"
+}
+
+test "a branch in 15 and a half meter left is half a meter long" {
+  expect understood("22 mm pipe, north 2 m, a branch in 15 and a half meter left")
+    == "0 north 2000/22, 1+ west 500/15"
+}
+
 // A phrase, with the diameter that's said in it.
 type Saying = alone(Mm) | run(Mm?) | branch(Mm?) | back
 

@@ -964,3 +964,43 @@ test "a tee's size doesn't reduce the main" with scenarios {
     )
   })
 }
+
+test "a diameter isn't swapped with the length after it" with scenarios {
+  with_tool(() => {
+    expect lists_with_tees("22 mm diameter 2 m north") == refused(
+      `line 1 of the job: the number before "diameter" could be the diameter: say "22 mm pipe" or "in 22"`
+    )
+  })
+}
+
+test "a branch's length, and a half meter, aren't taken for the run before" with scenarios {
+  with_tool(() => {
+    expect lists_with_tees(
+      "22 mm pipe, east 1 m to a 2 m branch up, north 1 m and a half meter west"
+    )
+      == printed("""
+        Pipe run sketch
+
+        Cut list (mm)
+        Run  Dia  Way    Stated  From    Enters  Allow  To      Enters  Allow   Cut
+          1   22  east     1000  open         -      0  A: T22      16     13   987
+          2   22  up       2000  A: T22      16     13  B: E22      16     12  1975
+          3   22  north    1000  B: E22      16     12  C: E22      16     12   976
+          4   22  west      500  C: E22      16     12  open         -      0   488
+
+        Picking list
+        Quantity  Code   Description
+               2  E22    Copper elbow 22
+               1  P22-2  Copper tube 22 x 2 m
+               1  P22-3  Copper tube 22 x 3 m
+               1  T22    Copper tee 22
+
+        Cutting plan (mm)
+        Pipe  Code   Length  Run   Cut  Left
+           1  P22-3    3000    2  1975  1025
+                               1   987    38
+           2  P22-2    2000    3   976  1024
+                               4   488   536
+        """)
+  })
+}
