@@ -660,6 +660,56 @@ test "a branch in 15 and a half meter left is half a meter long" {
     == "0 north 2000/22, 1+ west 500/15"
 }
 
+test "and is read like a comma, whichever numbers stand on its two sides" {
+  first = each(
+    "east 1 m",
+    "east 600 mm",
+    "east a meter",
+    "east one and a half meters",
+    "east a meter and a half",
+    "east 1 m in 15",
+    "east 1 m in fifteen mm",
+    "east 1 m of 15 mm pipe",
+    "reduce to 15",
+    "a branch in 15",
+    "a 15 mm branch",
+  )
+
+  for length in ["a half meter", "a half m", "half a meter", "a metre", "a hundred mm", "2 m"] {
+    for rest in ["up", "up, north 1", "branch up"] {
+      expect understood("north 2 m in 22, {first} and {length} {rest}")
+        == understood("north 2 m in 22, {first}, {length} {rest}")
+    }
+  }
+}
+
+test "to a 2 m branch is always read as then a 2 m branch" {
+  branch = each("a 2 m branch", "the 80 cm tee", "a meter branch", "a half meter branch")
+  expect_alike("to {branch} left,", ", then {branch} left,")
+}
+
+test "back to a 2 m branch doesn't ask for a new tee" {
+  expect understood("north 2 m in 22, branch up 1, back to a 2 m branch down")
+    == "1: {back_is_not_alone}"
+}
+
+test "a number before diameter is a length only if its unit shows that it is" (
+  first: Mm,
+  second: Mm,
+) {
+  word = each("diameter", "dia")
+  (before, after) = each(("north", ""), ("", "north"))
+  for length in ["{first / 1000}.{(first % 1000).zero_pad(3)} m", "{first / 10}.{first % 10} cm"] {
+    expect understood("up 30 cm in 22, {before} {length} {word} {second} {after}")
+      == "0 up 300/22, 1 north {first}/{second}"
+  }
+
+  for doubtful in ["{first} mm", "{first} mil", "{first}"] {
+    expect understood("up 30 cm in 22, {before} {doubtful} {word} {second} mm {after}")
+      .starts_with("1: the number before \"{word}\" could be the diameter")
+  }
+}
+
 // A phrase, with the diameter that's said in it.
 type Saying = alone(Mm) | run(Mm?) | branch(Mm?) | back
 
