@@ -59,6 +59,7 @@
   So is a comma between digits, and a point that could start a number or end a sentence, as in
   "then.5 m" or "...5 m".
 - "Reduce to 15 to a tee" reduces the main, as "reduce to 15, then a tee" does, so `back` returns to 15.
+  So does "reduce to 15 to a 2 m branch".
 - A run takes a diameter that was said on its own if it has that diameter, even as a branch's own size.
 - A diameter on its own is refused if it's said twice with no run between, even if it's the same. One
   that waits at a tee may be said again after `back`.

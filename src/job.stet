@@ -167,7 +167,7 @@ spec fn has_kind_of(phrase: Phrase, term: Term) -> Bool {
     :way(_) => phrase.way is not none
     :branch(mention) => phrase.is_branch and (mention.noun is :tee or not phrase.has_only_tee)
     :back | :back_to_main => phrase.is_back
-    :to | :to_branch(_) | :pause | :stop => false
+    :to | :to_branch(_) | :to_long_branch | :pause | :stop => false
   }
 }
 
@@ -188,7 +188,7 @@ fn Walk.hear(edit self, term: Term) {
   }
 
   // Any other of these is taken into the phrase, and never in place of another of its kind.
-  claim if succeeds and term is not :to | :to_branch(_) | :pause | :stop {
+  claim if succeeds and term is not :to | :to_branch(_) | :to_long_branch | :pause | :stop {
     is_of_old_tee(term, old self)
       or (has_kind_of(@phrase, term) and not has_kind_of(old @phrase, term))
   }
@@ -266,12 +266,10 @@ fn Walk.hear(edit self, term: Term) {
     :to => @phrase.was_half_at_to = (@phrase.way is none) != (@phrase.length is none)
     :to_branch(mention) => {
       @check_is_no_earlier_tee(mention)
-      @check_no_half_run_goes_to_tee()
-
-      // "Back to a tee" doesn't ask for a new one, so it's left to be refused.
-      if not @phrase.is_back { @stop() }
+      @end_run_at_tee()
       @hear_of_tee(mention)
     }
+    :to_long_branch => @end_run_at_tee()
     :back | :back_to_main => {
       @check_sized_branch_has_length()
       if @phrase.is_back { fail unclear(back_is_not_alone) }
@@ -334,6 +332,13 @@ fn Walk.start_branch(edit self, noun: Noun) {
 
   @phrase.is_branch = true
   @phrase.has_only_tee = noun is :tee
+}
+
+fn Walk.end_run_at_tee(edit self) {
+  @check_no_half_run_goes_to_tee()
+
+  // "Back to a tee" doesn't ask for a new one, so it's left to be refused.
+  if not @phrase.is_back { @stop() }
 }
 
 // In "east to tee, 1 m", the tee is at the far end of a run that isn't complete.

@@ -92,13 +92,14 @@ pub fn Words.accept(edit self, phrase: Str) -> Bool {
   true
 }
 
-// Reads a number and its unit, if a number comes next.
-pub fn Words.quantity(edit self) -> Quantity? {
+// Reads a number and its unit, if a number comes next. The half is left for the next run in "1 m
+// and a half meter", and in a diameter's "15 and a half meter".
+pub fn Words.quantity(edit self, is_diameter: Bool = false) -> Quantity? {
   var amount = try @number()
-  has_half = @accept("and a half")
+  has_half = not (is_diameter and unit_named(@peek(3)) is some(:m)) and @accept("and a half")
   unit = unit_named(@peek())
   if unit is not none { @at += 1 }
-  if has_half or @accept("and a half") {
+  if has_half or (unit_named(@peek(3)) is none and @accept("and a half")) {
     amount = amount.checked_add(0.5) else fail Unclear { message: "{amount} is too large" }
   }
 

@@ -23,6 +23,7 @@ pub type Term =
   | branch(Mention)
   | to
   | to_branch(Mention)  // "to a tee", which ends the run before it
+  | to_long_branch      // the "to a" of "to a 2 m branch", which does too
   | back
   | back_to_main
   | pause  // A phrase may go on after this.
@@ -36,12 +37,22 @@ pub fn read_line(line: Str) -> List<Term> {
     ends_run = is_after_to_a(words)
     is_after_the = words.peek() == "the"
     if words.quantity() is some(quantity) {
-      if quantity.unit is none | some(:mm) and Noun.from_name(words.peek()) is some(noun) {
-        _ = words.next()
-        terms.extend([branch(Mention { noun, is_definite }, ends_run), :tee_size(size(quantity))])
+      could_be_size = quantity.unit is none | some(:mm)
+      if Noun.from_name(words.peek()) is some(noun) {
+        if could_be_size {
+          _ = words.next()
+          terms.extend([branch(Mention { noun, is_definite }, ends_run), :tee_size(size(quantity))])
+        } else {
+          if ends_run { terms.push(:to_long_branch) }
+          terms.push(:length(quantity))
+        }
       } else if words.accept("pipe") {
         terms.push(diameter_before(words.peek(), size(quantity)))
         is_after_the = is_definite
+      } else if could_be_size and words.peek() is "diameter" | "dia" {
+        fail Unclear {
+          message: "the number before \"{words.peek()}\" could be the diameter: say \"22 mm pipe\" or \"in 22\"",
+        }
       } else {
         terms.push(:length(quantity))
       }
@@ -115,7 +126,8 @@ table resize(word: Str, diameter: Mm) -> Term {
 }
 
 fn size_after(word: Str, edit words: Words) -> Mm {
-  quantity = words.quantity() else fail Unclear { message: "\"{word}\" needs a diameter after it" }
+  quantity = words.quantity(is_diameter: true)
+    else fail Unclear { message: "\"{word}\" needs a diameter after it" }
   _ = words.accept("pipe")
   size(quantity)
 }
