@@ -1,12 +1,7 @@
 # Notes
 
 ## Open questions about the spec
-- **What should happen when the trim makes a piece longer than the longest stock?** No length yields
-  such a piece, which rule 10 forbids, so today the job is refused, and the piece is named. This isn't
-  rare: a job that starts with `north 4 m`, in 3 m lengths, has a whole length at its open end, so any
-  `--trim` refuses it. The clerk can say `north 2 m, north 2 m` instead. The program could move or add
-  a joint itself, but the cut list's figures and the fittings aren't to change. Or it could leave less
-  trim there, but a piece that comes up short is scrap.
+None.
 
 ## Rules that must always hold
 1. Every pipe end meets a fitting of its own size, or is marked open.
@@ -26,6 +21,7 @@
 11. Trim is only ever left at an open end. A piece between two fittings is sawn to its Cut exactly.
 12. A piece's Sawn is the same in the cut list and in the cutting plan.
 13. A size that I say of a tee or a branch never resizes the run that goes straight on.
+14. Trim never changes a run's center-to-center length, and no piece is sawn longer than its stock.
 
 ## Other rules
 - A bare number, as in "up one", takes the unit of the length before it. The clerk is asked to say the
@@ -80,10 +76,8 @@
 - A long run's joint isn't turned around to save a piece, and its first socket faces the run's start.
 - The piece that gives up some length for a run's last may end up under 100 mm itself, so long as its
   fittings don't overlap.
-- A junction that can't be made is reported before a run that can't be split, and that before a piece
-  with no room for its trim, wherever they are.
-- Trim doesn't count toward a run's being too short, colliding or being split, or toward the 100 mm of
-  a split run's last piece.
+- A junction that can't be made is reported before a run that can't be split, wherever they are.
+- Trim doesn't count toward a run's being too short or colliding.
 - The drawing isn't to scale, but keeps the order of the junctions and the joints along each axis. A
   split run is drawn longer if its joints need the room.
 - `--out` may not name the job's file or the table, even if the job comes in by `< file`.

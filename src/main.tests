@@ -854,14 +854,6 @@ test "the trim is whole millimeters from 0 to 300" with scenarios {
   })
 }
 
-test "a whole length at an open end has no room for trim, so the job is refused" with scenarios {
-  with_tool(() => {
-    expect lists_in_lengths("22 mm pipe, north 4 m, up 1 m", "--trim 50") == refused(
-      "line 1 of the job: run 1a is 3050 mm with its trim, which is too long for one 3000 mm length: give less --trim, or say it as runs in line, with a short one at each open end"
-    )
-  })
-}
-
 const tees_table = """
   code,kind,size,face,depth,length,description
   E15,elbow,15,20,11,,Copper elbow 15
@@ -1002,5 +994,84 @@ test "a branch's length, and a half meter, aren't taken for the run before" with
            2  P22-2    2000    3   976  1024
                                4   488   536
         """)
+  })
+}
+
+test "a joint is moved, so that the first piece has room for its trim" with scenarios {
+  with_tool(() => {
+    expect lists_with_tees("22 mm pipe, north 4 m, up 1 m", "--trim 50") == printed("""
+      Pipe run sketch
+
+      Cut list (mm)
+      Run  Dia  Way    Stated  From    Enters  Allow  To      Enters  Allow   Cut  Trim  Sawn
+       1a   22  north    2951  open         -      0  B: C22      16      1  2950    50  3000
+       1b   22  north    1049  B: C22      16      1  A: E22      16     12  1036     0  1036
+        2   22  up       1000  A: E22      16     12  open         -      0   988    50  1038
+
+      Picking list
+      Quantity  Code   Description
+             1  C22    Copper coupling 22
+             1  E22    Copper elbow 22
+             2  P22-3  Copper tube 22 x 3 m
+
+      Cutting plan (mm)
+      Pipe  Code   Length  Run  Sawn  Left
+         1  P22-3    3000   1a  3000     0
+         2  P22-3    3000    2  1038  1962
+                            1b  1036   926
+      """)
+  })
+}
+
+test "a run is split if it only outgrows the stock with its trim" with scenarios {
+  with_tool(() => {
+    expect lists_with_tees("22 mm pipe, up 1 m, north 3 m", "--trim 50") == printed("""
+      Pipe run sketch
+
+      Cut list (mm)
+      Run  Dia  Way    Stated  From    Enters  Allow  To      Enters  Allow   Cut  Trim  Sawn
+        1   22  up       1000  open         -      0  A: E22      16     12   988    50  1038
+       2a   22  north    2899  A: E22      16     12  B: C22      16      1  2886     0  2886
+       2b   22  north     101  B: C22      16      1  open         -      0   100    50   150
+
+      Picking list
+      Quantity  Code   Description
+             1  C22    Copper coupling 22
+             1  E22    Copper elbow 22
+             1  P22-2  Copper tube 22 x 2 m
+             1  P22-3  Copper tube 22 x 3 m
+
+      Cutting plan (mm)
+      Pipe  Code   Length  Run  Sawn  Left
+         1  P22-3    3000   2a  2886   114
+         2  P22-2    2000    1  1038   962
+                            2b   150   812
+      """)
+  })
+}
+
+test "a joint is added, so that the last piece has room for its trim" with scenarios {
+  with_tool(() => {
+    expect lists_with_tees("north 5950 mm in 22", "--trim 50") == printed("""
+      Pipe run sketch
+
+      Cut list (mm)
+      Run  Dia  Way    Stated  From    Enters  Allow  To      Enters  Allow   Cut  Trim  Sawn
+       1a   22  north    2951  open         -      0  A: C22      16      1  2950    50  3000
+       1b   22  north    2898  A: C22      16      1  B: C22      16      1  2896     0  2896
+       1c   22  north     101  B: C22      16      1  open         -      0   100    50   150
+
+      Picking list
+      Quantity  Code   Description
+             2  C22    Copper coupling 22
+             1  P22-2  Copper tube 22 x 2 m
+             2  P22-3  Copper tube 22 x 3 m
+
+      Cutting plan (mm)
+      Pipe  Code   Length  Run  Sawn  Left
+         1  P22-3    3000   1a  3000     0
+         2  P22-3    3000   1b  2896   104
+         3  P22-2    2000   1c   150  1850
+      """)
   })
 }
