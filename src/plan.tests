@@ -227,22 +227,30 @@ test "a run that can't be split is reported before an earlier one with no room f
   expect from_lengths("north 3 m in 22\nup 80 m", 50) fails JobError { line: 2, .. }
 }
 
-test "trim changes no piece or fitting, and only refuses a job that outgrows the stock" (
-  seed: u64,
-  trim: Trim,
-) {
-  (work, stock) = (Pipework(seed).stretched(), samples.offcut_shop())
-  plain = make(work, stock)
-  has_room = plain.pipes.all(pipe => pipe.pieces.all(piece => {
+// Whether the longest stock yields each piece, with this trim on its open ends.
+fn has_room(fitted: Plan, trim: Trim, stock: Catalog) -> Bool {
+  fitted.pipes.all(pipe => pipe.pieces.all(piece => {
     :length(cut) = piece.cut else return true
     longest = stock.longest(pipe.run.diameter) else return true
     cut + trim * [piece.start, piece.finish].count(end => end is none) <= longest.length
   }))
+}
 
-  if has_room {
-    expect Plan { ..make(work, stock, trim: trim), trim: 0, cutting_plan: plain.cutting_plan }
-      == plain
-  } else {
-    expect make(work, stock, trim: trim) fails JobError { .. }
+test "any trim is given room, and changes no run, nor any piece if there was room already" (
+  seed: u64,
+  trim: Trim,
+) {
+  (work, stock) = (Pipework(seed).stretched(), samples.offcut_shop())
+  (plain, trimmed) = (make(work, stock), make(work, stock, trim: trim))
+  expect has_room(trimmed, trim, stock)
+  for i, pipe in trimmed.pipes {
+    expect pipe.pieces.sum(piece => Int(piece.stated)) == work.runs[i].length
+    whole = plain.pipes[i]
+    expect (pipe.run, pipe.start, pipe.finish, pipe.cut)
+      == (whole.run, whole.start, whole.finish, whole.cut)
+  }
+
+  if has_room(plain, trim, stock) {
+    expect Plan { ..trimmed, trim: 0, cutting_plan: plain.cutting_plan } == plain
   }
 }
