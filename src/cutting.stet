@@ -37,6 +37,11 @@ pub fn End.reach(self) -> Int {
   }
 }
 
+// How much longer a piece is sawn for this end.
+pub fn End.extra(self, trim: Trim) -> Int {
+  if self is :open { trim } else { 0 }
+}
+
 pub type Cut = length(Mm) | too_short(needs: Int)
 
 // These two measure an end for the claims, straight from the socket's numbers.

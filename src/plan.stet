@@ -113,15 +113,17 @@ fn Pipe.new(run: Run, take start: Meeting?, take finish: Meeting?) -> Pipe {
   Pipe { run, start, finish, cut: whole.cut, pieces: [whole] }
 }
 
-// Divides the pipe into pieces that are cut no longer than `longest`. Its joints will be the plan's
-// junctions from `first_joint` on.
-fn Pipe.split(edit self, longest: Mm, coupling: Assembly, first_joint: Size) {
-  proved require @cut is :length(whole) and whole > longest
+// Divides the pipe into pieces that are sawn no longer than `longest`. Its joints will be the
+// plan's junctions from `first_joint` on.
+fn Pipe.split(edit self, longest: Mm, trim: Trim, coupling: Assembly, first_joint: Size) {
+  proved require outgrows(self, longest, trim)
   proved require assembly.suits(coupling, :straight, [@run.diameter, @run.diameter])
   claim is_same_run(self, old self)
-  claim if succeeds { is_split_by(self, coupling, longest) }
+  claim if succeeds { is_split_by(self, coupling, longest, trim) }
   claim if succeeds {
-    every piece in @pieces { piece.cut is :length(cut) and cut <= longest }
+    every piece in @pieces {
+      piece.cut is :length(cut) and cut + open_ends_of(piece) * trim <= longest
+    }
   }
 
   claim if succeeds {
@@ -131,7 +133,7 @@ fn Pipe.split(edit self, longest: Mm, coupling: Assembly, first_joint: Size) {
   }
 
   (near, far) = (coupling.joints[0], coupling.joints[1])
-  lengths = splitting.split(@run.length, @ends_with(coupling), longest)
+  lengths = splitting.split(@run.length, @ends_with(coupling, trim), longest)
   last = lengths.size - 1
   @pieces = List.filled_by(
     lengths.size,
@@ -143,7 +145,7 @@ fn Pipe.split(edit self, longest: Mm, coupling: Assembly, first_joint: Size) {
   )
 }
 
-fn Pipe.ends_with(self, coupling: Assembly) -> Ends {
+fn Pipe.ends_with(self, coupling: Assembly, trim: Trim) -> Ends {
   require coupling.joints.size == 2
 
   Ends {
@@ -151,6 +153,7 @@ fn Pipe.ends_with(self, coupling: Assembly) -> Ends {
     near: coupling.joints[0].mouth(),
     far: coupling.joints[1].mouth(),
     finish: end_at(@finish),
+    trim,
   }
 }
 
@@ -253,12 +256,18 @@ spec fn is_right_joint(fitted: Junction, runs: [Run]) -> Bool {
     and after == start_arm(before.run, run)
 }
 
-spec fn is_split_by(pipe: Pipe, coupling: Assembly, longest: Int) -> Bool {
+// In one piece, its cut length and its trim would be more than `longest`.
+spec fn outgrows(pipe: Pipe, longest: Int, trim: Int) -> Bool {
+  open_ends = (if pipe.start is none { 1 } else { 0 }) + (if pipe.finish is none { 1 } else { 0 })
+  pipe.cut is :length(cut) and cut + open_ends * trim > longest
+}
+
+spec fn is_split_by(pipe: Pipe, coupling: Assembly, longest: Int, trim: Trim) -> Bool {
   coupling.joints.size == 2
     and splitting.is_right_split(
       pipe.pieces.map(piece => piece.stated),
       pipe.run.length,
-      pipe.ends_with(coupling),
+      pipe.ends_with(coupling, trim),
       longest,
     )
 }
@@ -270,12 +279,18 @@ spec fn meet_in(before: Piece, after: Piece, junction: Int, coupling: Assembly) 
 }
 
 // A run that's too long has a coupling of its own between each two pieces. Any other is one piece.
-spec fn is_cut_to_stock(index: Int, pipe: Pipe, junctions: [Junction], stock: Catalog) -> Bool {
+spec fn is_cut_to_stock(
+  index: Int,
+  pipe: Pipe,
+  junctions: [Junction],
+  stock: Catalog,
+  trim: Trim,
+) -> Bool {
   longest = stock.longest(pipe.run.diameter)?.length else return pipe.pieces.size == 1
-  if not (pipe.cut is :length(cut) and cut > longest) { return pipe.pieces.size == 1 }
+  if not outgrows(pipe, longest, trim) { return pipe.pieces.size == 1 }
   first = pipe.pieces[0].finish?.junction else return false
   coupling = junctions.get(first)?.assembly else return false
-  is_split_by(pipe, coupling, longest) and every k in 1..pipe.pieces.size {
+  is_split_by(pipe, coupling, longest, trim) and every k in 1..pipe.pieces.size {
     meet_in(pipe.pieces[k - 1], pipe.pieces[k], first + k - 1, coupling)
       and junctions.get(first + k - 1) is some(joint)
       and joint.assembly == coupling
@@ -313,7 +328,7 @@ pub fn make(work: Job, stock: Catalog, saw: Saw = 0, trim: Trim = 0) -> Plan {
 
   // Just the runs that are too long are split, and their pieces are joined.
   claim if succeeds {
-    every i, pipe in result.pipes { is_cut_to_stock(i, pipe, result.junctions, stock) }
+    every i, pipe in result.pipes { is_cut_to_stock(i, pipe, result.junctions, stock, trim) }
   }
 
   claim if succeeds {
@@ -354,27 +369,10 @@ pub fn make(work: Job, stock: Catalog, saw: Saw = 0, trim: Trim = 0) -> Plan {
   }
 
   spec whole = pipes
-  joints = split_long_runs(runs, edit pipes, edit junctions, stock)
+  joints = split_long_runs(runs, edit pipes, edit junctions, stock, trim)
   proof splitting_keeps_ends(whole, pipes, own, junctions, runs, stock)
-  check_room_for_trim(pipes, trim, stock)
   cutting_plan = sawing.arrange(pieces_to_cut(pipes, trim), stock, saw)
   Plan { title: work.title, junctions, joints, pipes, trim, cutting_plan }
-}
-
-// Runs are split without regard to the trim, so it can make a piece that no length yields.
-fn check_room_for_trim(pipes: [Pipe], trim: Trim, stock: Catalog) {
-  claim succeeds == every pipe in pipes { can_be_sawn(pipe, trim, stock) }
-
-  for i, pipe in pipes {
-    longest = stock.longest(pipe.run.diameter)?.length else continue
-    for k, piece in pipe.pieces {
-      if piece.sawn(trim) is some(sawn) and sawn > longest {
-        problem = "run {pipe.piece_name(i, k)} is {sawn} mm with its trim, which is too long for one {longest} mm length"
-        advice = "give less --trim, or say it as runs in line, with a short one at each open end"
-        fail JobError { line: pipe.run.line, message: "{problem}: {advice}" }
-      }
-    }
-  }
 }
 
 // How many pieces are cut for the runs before this one.
@@ -426,6 +424,7 @@ fn split_long_runs(
   edit pipes: List<Pipe>,
   edit junctions: List<Junction>,
   stock: Catalog,
+  trim: Trim,
 ) -> List<Spot> {
   proved require pipes.size == runs.size
     and every i, pipe in pipes { pipe.run == runs[i] and pipe.pieces.size == 1 }
@@ -434,7 +433,7 @@ fn split_long_runs(
   claim if succeeds { has_joints_after(old junctions, junctions, runs, stock) }
   claim if succeeds {
     every i, pipe in pipes {
-      is_cut_to_stock(i, pipe, junctions, stock) and can_be_sawn(pipe, 0, stock)
+      is_cut_to_stock(i, pipe, junctions, stock, trim) and can_be_sawn(pipe, trim, stock)
     }
   }
 
@@ -446,23 +445,23 @@ fn split_long_runs(
     invariant has_joints_after(old junctions, junctions, runs, stock)
     invariant every k, pipe in pipes {
       if k < i {
-        is_cut_to_stock(k, pipe, junctions, stock) and can_be_sawn(pipe, 0, stock)
+        is_cut_to_stock(k, pipe, junctions, stock, trim) and can_be_sawn(pipe, trim, stock)
       } else {
         pipe.pieces.size == 1
       }
     }
 
     longest = stock.longest(run.diameter)?.length else continue
-    :length(cut) = pipes[i].cut else continue
-    if cut <= longest { continue }
+    sawn = pipes[i].pieces[0].sawn(trim) else continue
+    if sawn <= longest { continue }
 
     coupling = assembly.choose(stock, :straight, [run.diameter, run.diameter]) else {
       problem = "the table has no coupling for {run.diameter} mm, even with bushes"
-      fail too_long(i, run, longest, problem)
+      fail too_long(i, pipes[i], longest, problem)
     }
 
-    pipes[i].split(longest, coupling, junctions.size) catch obstacle {
-      fail too_long(i, run, longest, obstacle.message)
+    pipes[i].split(longest, trim, coupling, junctions.size) catch obstacle {
+      fail too_long(i, pipes[i], longest, obstacle.message)
     }
 
     first_node = runs.size + 1 + joints.size
@@ -482,10 +481,11 @@ fn split_long_runs(
   joints
 }
 
-fn too_long(index: Size, run: Run, longest: Mm, problem: Str) -> JobError {
+fn too_long(index: Size, pipe: Pipe, longest: Mm, problem: Str) -> JobError {
+  cause = if pipe.cut is :length(cut) and cut <= longest { " with its trim" } else { "" }
   JobError {
-    line: run.line,
-    message: "run {index + 1} is too long for one {longest} mm length, and {problem}",
+    line: pipe.run.line,
+    message: "run {index + 1} is too long for one {longest} mm length{cause}, and {problem}",
   }
 }
 

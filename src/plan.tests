@@ -205,26 +205,32 @@ test "a piece and its trim may take up a whole length" {
   expect sawn_with(50, "up 1 m in 22, north 5964 mm") == [1038, 3000, 3000]
 }
 
-test "a piece that no length yields with its trim is refused, with its line and its name" {
-  (said, line, name, sawn) = each(
-    ("north 2901 mm", 2, "1", 3001),
-    ("north 4 m", 2, "1a", 3050),
-    ("up 1 m\nnorth 2963 mm", 3, "2", 3001),
-    ("up 1 m\nnorth 5965 mm", 3, "2b", 3001),
+test "a piece that no length would yield with its trim gets a joint moved or added" {
+  (said, sawn) = each(
+    ("north 2901 mm", "2849 150"),
+    ("north 4 m", "3000 1098"),
+    ("north 2 m, north 2 m", "2049 2049"),
+    ("up 1 m\nnorth 2963 mm", "1038 2849 150"),
+    ("up 1 m\nnorth 5965 mm", "1038 3000 2849 150"),
   )
 
-  expect from_lengths("22 mm pipe\n{said}\n# end", 50) fails JobError {
-    line,
-    message: "run {name} is {sawn} mm with its trim, which is too long for one 3000 mm length: give less --trim, or say it as runs in line, with a short one at each open end",
+  expect sawn_with(50, "22 mm pipe\n{said}").map(piece => "{piece}").join(" ") == sawn
+}
+
+test "trim doesn't lift the limit of 26 pieces" {
+  expect from_lengths("up 77950 mm in 22", 50).pipes[0].pieces.size == 26
+  expect from_lengths("north 3 m in 22\nup 78013 mm", 50) fails JobError {
+    line: 2,
+    message: "run 2 is too long for one 3000 mm length, and it would take more than 26 pieces",
   }
 }
 
-test "a run with no room for its trim is accepted as shorter runs in line" {
-  expect sawn_with(50, "north 2 m in 22, north 2 m") == [1999 + 50, 1999 + 50]
-}
-
-test "a run that can't be split is reported before an earlier one with no room for its trim" {
-  expect from_lengths("north 3 m in 22\nup 80 m", 50) fails JobError { line: 2, .. }
+test "a run that can't be split says so if it's only too long with its trim" {
+  stock = catalog.read("code,kind,size,face,depth,length\nE,elbow,22,28,16,\nP,pipe,22,,,3000")
+  expect make(job.read("north 3 m in 22"), stock, trim: 1) fails JobError {
+    line: 1,
+    message: "run 1 is too long for one 3000 mm length with its trim, and the table has no coupling for 22 mm, even with bushes",
+  }
 }
 
 // Whether the longest stock yields each piece, with this trim on its open ends.

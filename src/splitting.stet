@@ -1,12 +1,12 @@
 // Divides a run that's longer than the shop's pipe into pieces, which couplings join.
-import ./cutting { End, Mm, Socket }
+import ./cutting { End, Mm, Socket, Trim }
 
 pub const most_pieces = 26
 const least_last_cut = 100
 
 // What a run's pieces go into. Each coupling takes the piece before it by `near`, and the piece
-// after it by `far`.
-pub data Ends { start: End, near: Socket, far: Socket, finish: End }
+// after it by `far`. An end that's open gets `trim`.
+pub data Ends { start: End, near: Socket, far: Socket, finish: End, trim: Trim = 0 }
 
 pub table Obstacle | message: Str {
   too_many_pieces  | "it would take more than {most_pieces} pieces"
@@ -32,21 +32,35 @@ spec fn cut_of(piece: Int, pieces: [Mm], ends: Ends) -> Int {
     - allowance_of(finish_of(piece, pieces.size, ends))
 }
 
+spec fn trim_on(end: End, ends: Ends) -> Int {
+  if end is :open { ends.trim } else { 0 }
+}
+
+// What's sawn for it, with the trim.
+spec fn sawn_of(piece: Int, pieces: [Mm], ends: Ends) -> Int {
+  require 0 <= piece < pieces.size
+
+  cut_of(piece, pieces, ends)
+    + trim_on(start_of(piece, ends), ends)
+    + trim_on(finish_of(piece, pieces.size, ends), ends)
+}
+
 // The least cut that reaches the bottom of both of a piece's sockets.
 spec fn need_of(piece: Int, count: Int, ends: Ends) -> Int {
   cutting.depth_of(start_of(piece, ends)) + cutting.depth_of(finish_of(piece, count, ends))
 }
 
-// How far this many whole lengths would go, with the couplings between them.
+// How far this many whole lengths would go, with the couplings between them, less the trim.
 spec fn reach_of(count: Int, ends: Ends, longest: Int) -> Int {
   joint = ends.near.face - ends.near.depth + ends.far.face - ends.far.depth
-  allowance_of(ends.start) + count * longest + (count - 1) * joint + allowance_of(ends.finish)
+  pipe = count * longest - trim_on(ends.start, ends) - trim_on(ends.finish, ends)
+  allowance_of(ends.start) + pipe + (count - 1) * joint + allowance_of(ends.finish)
 }
 
-// The pieces add up to the run, and each can be cut from one length and fills its sockets.
+// The pieces add up to the run, and each can be sawn from one length and fills its sockets.
 spec fn can_be_made(pieces: [Mm], run: Int, ends: Ends, longest: Int) -> Bool {
   pieces.sum() == run and every k in 0..pieces.size {
-    need_of(k, pieces.size, ends) <= cut_of(k, pieces, ends) <= longest
+    need_of(k, pieces.size, ends) <= cut_of(k, pieces, ends) and sawn_of(k, pieces, ends) <= longest
   }
 }
 
@@ -57,20 +71,21 @@ pub spec fn is_right_split(pieces: [Mm], run: Int, ends: Ends, longest: Int) -> 
   least = max(100, need_of(last, pieces.size, ends))
   can_be_made(pieces, run, ends, longest)
     and reach_of(last, ends, longest) < run
-    and (every k in 0..last - 1 { cut_of(k, pieces, ends) == longest })
+    and (every k in 0..last - 1 { sawn_of(k, pieces, ends) == longest })
     and cut_of(last, pieces, ends) >= least
-    and (cut_of(last - 1, pieces, ends) == longest or cut_of(last, pieces, ends) == least)
+    and (sawn_of(last - 1, pieces, ends) == longest or cut_of(last, pieces, ends) == least)
 }
 
 // Returns each piece's length from center to center, from the run's start. `longest` is the most
-// that can be cut in one piece.
+// that can be sawn in one piece.
 pub fn split(run: Mm, ends: Ends, longest: Mm) -> List<Mm> {
-  require run - ends.start.allowance() - ends.finish.allowance() > longest
+  require run - ends.start.allowance() - ends.finish.allowance()
+    > longest - ends.start.extra(ends.trim) - ends.finish.extra(ends.trim)
   claim if succeeds { is_right_split(result, run, ends, longest) }
   claim if fails :too_many_pieces { reach_of(26, ends, longest) < run }
 
   last_allowances = ends.far.allowance() + ends.finish.allowance()
-  most_last = longest + last_allowances
+  most_last = longest - ends.finish.extra(ends.trim) + last_allowances
   least_last = max(least_last_cut + last_allowances, ends.far.face + ends.finish.reach())
   if least_last > most_last { fail Obstacle.overlap }
 
@@ -79,7 +94,8 @@ pub fn split(run: Mm, ends: Ends, longest: Mm) -> List<Mm> {
     if pieces.size + 1 == most_pieces { fail Obstacle.too_many_pieces }
 
     // This is a whole length, unless that would leave too little for the last piece.
-    piece = min(from.allowance() + longest + ends.near.allowance(), rest - least_last)
+    whole = from.allowance() + longest - from.extra(ends.trim) + ends.near.allowance()
+    piece = min(whole, rest - least_last)
     if piece < from.reach() + ends.near.face { fail Obstacle.overlap }
     pieces.push(piece)
     rest -= piece

@@ -23,6 +23,27 @@ test "the piece before the last gives up just enough" {
   expect split(3100, coupled(:open, :fitted(socket(200, 190))), 3000) == [2883, 217]
 }
 
+test "trim shortens the first piece, but doesn't count toward the last one's 100 mm" {
+  ends = Ends { ..coupled(:open, :open), trim: 300 }
+  expect split(5402, ends, 3000) == [2701, 2701]
+  expect split(5403, ends, 3000) == [2701, 2601, 101]
+  expect split(2401, ends, 3000) == [2300, 101]
+}
+
+test "a piece and its trim have to leave room for the fittings" {
+  deep = Ends {
+    start: :open,
+    near: socket(201, 201),
+    far: socket(17, 16),
+    finish: :open,
+    trim: 300,
+  }
+
+  expect split(1000, deep, 500) fails :overlap
+  expect split(1000, Ends { ..deep, near: deep.far, far: deep.near }, 500) fails :overlap
+  expect split(117, Ends { ..deep, near: deep.far }, 500) fails :overlap
+}
+
 test "a run takes 26 pieces at most" {
   expect split(26 * 500 + 25 * 2, coupled(:open, :open), 500).size == 26
   expect split(26 * 500 + 25 * 2 + 1, coupled(:open, :open), 500) fails :too_many_pieces
@@ -44,16 +65,18 @@ fn split_slowly(run: Int, ends: Ends, longest: Int) -> List<Int>? {
     allowances = List.filled_by(count, i => starts[i].allowance() + finishes[i].allowance())
     needs = List.filled_by(count, i => starts[i].reach() + finishes[i].reach() - allowances[i])
     last = count - 1
-    var cuts = List.filled(count, longest)
-    cuts[last] = run - allowances.sum() - last * longest
-    if cuts[last] > longest { continue }
+    trims =
+      List.filled_by(count, i => [starts[i], finishes[i]].count(end => end is :open) * ends.trim)
+    var cuts = trims.map(trim => longest - trim)
+    cuts[last] = run - allowances.sum() - cuts[..last].sum()
+    if cuts[last] + trims[last] > longest { continue }
     while cuts[last] < 100 or cuts[last] < needs[last] {
       cuts[last] += 1
       cuts[last - 1] -= 1
     }
 
     for i, cut in cuts {
-      if cut < needs[i] or cut > longest { return none }
+      if cut < needs[i] or cut + trims[i] > longest { return none }
     }
 
     return List.filled_by(count, i => cuts[i] + allowances[i])
@@ -81,17 +104,20 @@ test "a run is split or refused just as the slow rule has it" (
   longest: Longest,
   lengths: Lengths,
   extra: Measure,
+  trim: Trim,
 ) {
   ends = Ends {
     start: drawn_end(outer[0]),
     near: drawn_socket(inner[0]),
     far: drawn_socket(inner[1]),
     finish: drawn_end(outer[1]),
+    trim: each(0, trim),
   }
 
   joints = (lengths - 1) * (ends.near.allowance() + ends.far.allowance())
   whole = ends.start.allowance() + lengths * longest + joints + ends.finish.allowance()
-  run = whole + each(Int(extra), longest - extra)
+  trims = outer.count(end => end is none) * ends.trim
+  run = Mm.of(whole - trims + each(Int(extra), longest - extra)) else return
   pieces: List<Int>? = split(run, ends, longest).map(piece => Int(piece)) catch _ { none }
   expect pieces == split_slowly(run, ends, longest)
 }

@@ -1,8 +1,10 @@
 #!/usr/bin/env python3
 # Runs a main with 1,000 open branches through the built program, with the most trim. It reads the
-# SVG as XML, and checks that just the open ends get trim, and that the other lists go by Sawn.
+# SVG as XML, and checks that just the open ends get trim, that the runs keep their lengths, and that
+# the other lists go by Sawn.
 import os
 import random
+import string
 import subprocess
 import xml.etree.ElementTree as xml
 
@@ -11,12 +13,14 @@ with open("table", "w") as table:
     table.write("code,kind,size,face,depth,length\nT,tee,22,29,16,\nR,tee,22x22x15,25,11,\n")
     table.write("C,coupling,22,17,16,\nP2,pipe,22,,,2000\nP3,pipe,22,,,3000\n")
 
-# The 22 mm branches are split, with room for the trim. There are no 15 mm lengths.
+# Many of the 22 mm branches are split, and some only for the sake of their trim. There are no 15 mm lengths.
 rng = random.Random(1)
-job = "north 1 m in 22"
+job = "north 77 m in 22"
+said = [77_000]
 for i in range(BRANCHES):
-    branch = f"{rng.randint(3100, 5700)} mm in 22" if i % 2 else f"{rng.choice([25, 900, 10**9])} mm in 15"
-    job += f"\nbranch up {branch}, back, north {rng.randint(100, 2700)} mm"
+    branch = rng.randint(2500, 9500) if i % 2 else rng.choice([25, 900, 10**9])
+    said += [branch, rng.randint(100, 2700)]
+    job += f"\nbranch up {branch} mm in {22 if i % 2 else 15}, back, north {said[-1]} mm"
 
 command = [os.environ["PROGRAM"], "--fittings", "table", "--saw", str(SAW), "--trim", str(TRIM)]
 result = subprocess.run(command, input=job.encode(), capture_output=True, timeout=120)
@@ -36,6 +40,11 @@ for name, _, _, stated, start, _, allow_a, finish, _, allow_b, cut, trim, sawn i
     assert int(trim) == TRIM * [start, finish].count("open"), name
     assert int(sawn) == int(cut) + int(trim), name
 assert sum(int(row[11]) for row in cut_list) == TRIM * (BRANCHES + 2)
+
+runs = [0] * len(said)
+for row in cut_list:
+    runs[int(row[0].rstrip(string.ascii_lowercase)) - 1] += int(row[3])
+assert runs == said
 
 planned = []
 for pipe, _, length, name, sawn, remains in rows("Cutting plan (mm)", 6, None):
