@@ -34,6 +34,14 @@ expect_text job 'two meters north'
 expect_exit 1 "$PROGRAM" --fittings table --out sheet < job
 expect_text sheet 'TOO SHORT'
 
+# So it is once a script has read some of it, or if it's open for writing too.
+after_first_line() { read -r _ && "$@"; }
+printf 'Smith, 12 Mill Lane\n22 mm pipe, north 2 m, up 1 m\n' > order
+expect_exit 2 after_first_line "$PROGRAM" --fittings table --out order < order
+expect_text order 'Mill Lane'
+expect_exit 2 "$PROGRAM" --fittings table --out job <> job
+expect_text job 'two meters north'
+
 expect_exit 2 "$PROGRAM" missing --fittings table
 expect_text err 'no such file or folder'
 
