@@ -80,4 +80,5 @@ None.
 - Trim doesn't count toward a run's being too short or colliding.
 - The drawing isn't to scale, but keeps the order of the junctions and the joints along each axis. A
   split run is drawn longer if its joints need the room.
-- `--out` may not name the job's file or the table, even if the job comes in by `< file`.
+- `--out` may not name the job's file or the table, even if the job comes in by `< file` or `<> file`,
+  or some of it has been read already. A job that comes through a pipe has no file that could be known.

@@ -55,9 +55,14 @@ fn read_job(options: Options) -> Text {
 // After `< job`, the job has a file though the command line doesn't name it.
 fn read_standard_input(out: cli.File?) -> List<u8> {
   saved = out else return io.read_stdin()
-  file = io.open_stdin() else return io.read_stdin()
-  check_output_is_not(file.stat(), saved)
-  file.read_all()
+  if io.open_stdin() is some(file) {
+    check_output_is_not(file.stat(), saved)
+    return file.read_all()
+  }
+
+  // A file that's partly read, or open for writing too, can only be found by this name.
+  if io.stat("/dev/stdin") is some(stat) and stat.kind is :file { check_output_is_not(stat, saved) }
+  io.read_stdin()
 }
 
 fn check_output_is_no_input(options: Options) {
