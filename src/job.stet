@@ -175,7 +175,7 @@ spec fn has_kind_of(phrase: Phrase, term: Term) -> Bool {
 spec fn is_of_old_tee(term: Term, walk: Walk) -> Bool {
   :branch(mention) = term else return false
   mention.is_definite
-    and walk.place.node != walk.runs.size
+    and walk.place.node < walk.runs.size
     and walk.phrase.way is none
     and walk.phrase.length is none
     and not walk.phrase.is_back

@@ -148,6 +148,9 @@ fn Pipe.split(edit self, longest: Mm, trim: Trim, coupling: Assembly, first_join
 fn Pipe.ends_with(self, coupling: Assembly, trim: Trim) -> Ends {
   require coupling.joints.size == 2
 
+  // The claim about splitting calls this too, so it has to be right by itself.
+  claim result.trim == trim and result.start == end_at(@start) and result.finish == end_at(@finish)
+
   Ends {
     start: end_at(@start),
     near: coupling.joints[0].mouth(),
@@ -452,8 +455,18 @@ fn split_long_runs(
     }
 
     longest = stock.longest(run.diameter)?.length else continue
-    sawn = pipes[i].pieces[0].sawn(trim) else continue
-    if sawn <= longest { continue }
+    :length(cut) = pipes[i].cut else continue
+    if cut + pipes[i].pieces[0].extra(trim) <= longest {
+      prove not outgrows(pipes[i], longest, trim)
+      prove every k, pipe in pipes {
+        if k <= i { is_cut_to_stock(k, pipe, junctions, stock, trim) }
+      }
+
+      continue
+    }
+
+    spec before = pipes
+    spec earlier = junctions
 
     coupling = assembly.choose(stock, :straight, [run.diameter, run.diameter]) else {
       problem = "the table has no coupling for {run.diameter} mm, even with bushes"
@@ -475,6 +488,14 @@ fn split_long_runs(
       assembly: coupling,
     }))
 
+    prove every k in 0..i { pipes[k] == before[k] }
+    prove every k in 0..i { is_cut_to_stock(k, before[k], earlier, stock, trim) }
+    prove every k in 0..i { is_cut_to_stock(k, before[k], junctions, stock, trim) }
+    prove every k in 0..i { is_cut_to_stock(k, pipes[k], junctions, stock, trim) }
+    prove is_split_by(pipes[i], coupling, longest, trim)
+    prove pipes[i].pieces[0].finish?.junction == earlier.size
+    prove junctions[earlier.size].assembly == coupling
+    prove is_cut_to_stock(i, pipes[i], junctions, stock, trim)
     joints.append(pipes[i].joints(i))
   }
 
