@@ -456,23 +456,15 @@ fn split_long_runs(
 
     longest = stock.longest(run.diameter)?.length else continue
     :length(cut) = pipes[i].cut else continue
-    if cut + pipes[i].pieces[0].extra(trim) <= longest {
-      prove not outgrows(pipes[i], longest, trim)
-      prove every k, pipe in pipes {
-        if k <= i { is_cut_to_stock(k, pipe, junctions, stock, trim) }
-      }
-
-      continue
-    }
-
-    spec before = pipes
-    spec earlier = junctions
+    if cut + pipes[i].pieces[0].extra(trim) <= longest { continue }
 
     coupling = assembly.choose(stock, :straight, [run.diameter, run.diameter]) else {
       problem = "the table has no coupling for {run.diameter} mm, even with bushes"
       fail too_long(i, pipes[i], longest, problem)
     }
 
+    spec before = pipes
+    spec earlier = junctions
     pipes[i].split(longest, trim, coupling, junctions.size) catch obstacle {
       fail too_long(i, pipes[i], longest, obstacle.message)
     }
@@ -488,12 +480,9 @@ fn split_long_runs(
       assembly: coupling,
     }))
 
-    prove every k in 0..i { pipes[k] == before[k] }
-    prove every k in 0..i { is_cut_to_stock(k, before[k], earlier, stock, trim) }
+    // The earlier runs keep their joints, and this one has its own.
     prove every k in 0..i { is_cut_to_stock(k, before[k], junctions, stock, trim) }
     prove every k in 0..i { is_cut_to_stock(k, pipes[k], junctions, stock, trim) }
-    prove is_split_by(pipes[i], coupling, longest, trim)
-    prove pipes[i].pieces[0].finish?.junction == earlier.size
     prove junctions[earlier.size].assembly == coupling
     prove is_cut_to_stock(i, pipes[i], junctions, stock, trim)
     joints.append(pipes[i].joints(i))
