@@ -1,7 +1,10 @@
 # Notes
 
 ## Open questions about the spec
-None.
+- **Is a size that a comma parts from its tee the tee's?** In `a tee, in 15, straight on 1 m` it's taken
+  as the run's, so the main is reduced, with no warning. Rule 13 only covers a size that's right beside
+  `tee` or `branch`. Refusing more would also refuse `back, off the tee, in 15, straight on 1 m`, which
+  rule 8 says is the same as `back, in 15, straight on 1 m`.
 
 ## Rules that must always hold
 1. Every pipe end meets a fitting of its own size, or is marked open.
