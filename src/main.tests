@@ -1,6 +1,6 @@
 // These tests run the real main on a simulated machine.
 import server/scenarios { CommandResult, check_all_or_nothing, read_file, run_command, write_file }
-import ./samples
+import ./samples { small_table, small_table_without }
 
 const spec_job = "22 mm pipe, two meters north, up one, then a branch to the left 600 mm in 15"
 
@@ -10,6 +10,15 @@ fn with_tool(scene: fn()) {
     scene()
   })
 }
+
+const no_lengths: Text = small_table_without(["P22-3", "P22-2", "P15-3"])
+
+fn lists_for(said: Str, options: Str = "", shop: Str = small_table) -> CommandResult {
+  write_file("shop", shop)
+  run_command("--fittings shop --lists {options}", input: "{said}\n")
+}
+
+fn printed(text: Str) -> CommandResult { CommandResult { stdout: "{text}\n" } }
 
 fn refused(message: Str) -> CommandResult {
   CommandResult { exit_code: 2, stderr: "piperun: {message}\n" }
@@ -133,27 +142,12 @@ test "whatever fails, the saved sheet is the old one or the new one" with scenar
   })
 }
 
-const small_table = """
-  code,kind,size,face,depth,description
-  E15,elbow,15,20,11,Copper elbow 15
-  E22,elbow,22,28,16,Copper elbow 22
-  E22-15,elbow,22x15,26x23,16x11,Copper reducing elbow 22 x 15
-  T22,tee,22,29,16,Copper tee 22
-  T22-22-15,tee,22x22x15,25x25x24,16x16x11,Copper reducing tee 22 x 22 x 15
-  C22,coupling,22,17,16,Copper coupling 22
-  B22-15,bush,22x15,32,11,Copper fitting reducer 22 x 15
-  """
-
-fn lists_for(said: Str) -> CommandResult {
-  write_file("small", small_table)
-  run_command("--fittings small --lists", input: "{said}\n")
-}
-
-fn printed(text: Str) -> CommandResult { CommandResult { stdout: "{text}\n" } }
-
 test "a run to a tee has the tee at its far end" with scenarios {
   with_tool(() => {
-    expect lists_for("22 mm pipe, north 2 m, east 1 m to a tee, then up 500 mm in 15")
+    expect lists_for(
+      "22 mm pipe, north 2 m, east 1 m to a tee, then up 500 mm in 15",
+      shop: no_lengths,
+    )
       == printed("""
         Pipe run sketch
 
@@ -176,7 +170,8 @@ test "a run to a tee has the tee at its far end" with scenarios {
 test "the first run can lead to a tee" with scenarios {
   with_tool(() => {
     expect lists_for(
-      "22 mm pipe, two meters north to a tee, left 30 cm, up 20, back to the tee, right 1.5 m"
+      "22 mm pipe, two meters north to a tee, left 30 cm, up 20, back to the tee, right 1.5 m",
+      shop: no_lengths,
     )
       == printed("""
         Pipe run sketch
@@ -211,7 +206,8 @@ test "a tee that could be at either end of a run is refused" with scenarios {
 test "a size before branch is the diameter" with scenarios {
   with_tool(() => {
     expect lists_for(
-      "22 mm pipe, north 2 m, then a 15 mm branch to the left, 600 mm, back, straight on 1 m"
+      "22 mm pipe, north 2 m, then a 15 mm branch to the left, 600 mm, back, straight on 1 m",
+      shop: no_lengths,
     )
       == printed("""
         Pipe run sketch
@@ -234,7 +230,8 @@ test "a size before branch is the diameter" with scenarios {
 test "a run can lead to a tee of a given size, and meters are still a length" with scenarios {
   with_tool(() => {
     expect lists_for(
-      "22 mm pipe, up 1 m to a 15 mm tee, east 400 mm, back, up 800 mm, a 2 m branch north"
+      "22 mm pipe, up 1 m to a 15 mm tee, east 400 mm, back, up 800 mm, a 2 m branch north",
+      shop: no_lengths,
     )
       == printed("""
         Pipe run sketch
@@ -328,7 +325,8 @@ test "speaking of a tee that's already there doesn't make another" with scenario
 test "the tee can still be the first, end a run or follow back" with scenarios {
   with_tool(() => {
     expect lists_for(
-      "22 mm pipe, north 2 m, the branch left 1 m, up 1 m to the tee, east 500 mm in 15, back, off the tee, up 400 mm"
+      "22 mm pipe, north 2 m, the branch left 1 m, up 1 m to the tee, east 500 mm in 15, back, off the tee, up 400 mm",
+      shop: no_lengths,
     )
       == printed("""
         Pipe run sketch
@@ -355,7 +353,8 @@ test "the tee can still be the first, end a run or follow back" with scenarios {
 test "a tee and its branch are one tee" with scenarios {
   with_tool(() => {
     expect lists_for(
-      "22 mm pipe, north 2 m to a tee, branch left 600 mm, back, straight on 1 m to a tee, then the 15 mm branch right 400 mm"
+      "22 mm pipe, north 2 m to a tee, branch left 600 mm, back, straight on 1 m to a tee, then the 15 mm branch right 400 mm",
+      shop: no_lengths,
     )
       == printed("""
         Pipe run sketch
@@ -389,7 +388,8 @@ test "a diameter that no run takes is refused" with scenarios {
 test "the main's diameter waits at the tee for a branch with its own" with scenarios {
   with_tool(() => {
     expect lists_for(
-      "north 2 m in 22, reduce to 15, branch left 1 m in 22, back, north 1 m, increase to 22, up 500 mm"
+      "north 2 m in 22, reduce to 15, branch left 1 m in 22, back, north 1 m, increase to 22, up 500 mm",
+      shop: no_lengths,
     )
       == printed("""
         Pipe run sketch
@@ -420,18 +420,9 @@ test "reduce doesn't enlarge the pipe" with scenarios {
   })
 }
 
-fn lists_in_lengths(
-  said: Str,
-  options: Str = "",
-  shop: Str = samples.lengths_table,
-) -> CommandResult {
-  write_file("lengths", shop)
-  run_command("--fittings lengths --lists {options}", input: "{said}\n")
-}
-
 test "pieces share lengths, and a shorter length is pulled where it will do" with scenarios {
   with_tool(() => {
-    expect lists_in_lengths(
+    expect lists_for(
       "22 mm pipe, north 1.8 m, up 1.6 m, east 1.6 m, a 15 mm branch down 900 mm, back, east 1.3 m, north 800 mm"
     )
       == printed("""
@@ -468,7 +459,7 @@ test "pieces share lengths, and a shorter length is pulled where it will do" wit
 
 test "a long run is split, and its joints get couplings" with scenarios {
   with_tool(() => {
-    expect lists_in_lengths("22 mm pipe, up 1 m, north 7 m, east 500 mm") == printed("""
+    expect lists_for("22 mm pipe, up 1 m, north 7 m, east 500 mm") == printed("""
       Pipe run sketch
 
       Cut list (mm)
@@ -498,7 +489,7 @@ test "a long run is split, and its joints get couplings" with scenarios {
 
 test "the piece before the last gives up enough for it" with scenarios {
   with_tool(() => {
-    expect lists_in_lengths("22 mm pipe, north 3012 mm, east 3013 mm") == printed("""
+    expect lists_for("22 mm pipe, north 3012 mm, east 3013 mm") == printed("""
       Pipe run sketch
 
       Cut list (mm)
@@ -524,7 +515,7 @@ test "the piece before the last gives up enough for it" with scenarios {
 
 test "a joint is bushed down if the table has no coupling of its size" with scenarios {
   with_tool(() => {
-    expect lists_in_lengths("north 4 m in 15") == printed("""
+    expect lists_for("north 4 m in 15", shop: small_table_without(["R22-15"])) == printed("""
       Pipe run sketch
 
       Cut list (mm)
@@ -548,10 +539,7 @@ test "a joint is bushed down if the table has no coupling of its size" with scen
 
 test "the saw takes room between the pieces of a length" with scenarios {
   with_tool(() => {
-    expect lists_in_lengths(
-      "22 mm pipe, north 1511 mm, up 1523 mm, east 1024 mm, up 1011 mm",
-      "--saw 2",
-    )
+    expect lists_for("22 mm pipe, north 1511 mm, up 1523 mm, east 1024 mm, up 1011 mm", "--saw 2")
       == printed("""
         Pipe run sketch
 
@@ -578,12 +566,10 @@ test "the saw takes room between the pieces of a length" with scenarios {
 }
 
 test "a short run takes no pipe, and a diameter with no lengths keeps its total" with scenarios {
-  shop = samples.lengths_table.replace("P15-3,pipe,15,,,3000,", "")
+  shop = small_table_without(["P15-3"])
   with_tool(() => {
-    result = lists_in_lengths(
-      "22 mm pipe, north 2 m, up 50 mm, east 1 m, a 15 mm branch down 4 m",
-      shop: shop,
-    )
+    result =
+      lists_for("22 mm pipe, north 2 m, up 50 mm, east 1 m, a 15 mm branch down 4 m", shop: shop)
     expect result.exit_code == 1
     expect result.stderr
       == "piperun: Run 2 is too short: it's 50 mm, and its fittings need 56 mm.\n"
@@ -621,7 +607,7 @@ const elbows_only = "code,kind,size,face,depth,length\nE22,elbow,22,28,16,\n"
 test "a long run is refused if the table has no coupling" with scenarios {
   shop = "{elbows_only}P22-3,pipe,22,,,3000\nP22-2,pipe,22,,,2000\n"
   with_tool(() => {
-    expect lists_in_lengths("22 mm pipe, up 1 m, north 4 m", shop: shop) == refused(
+    expect lists_for("22 mm pipe, up 1 m, north 4 m", shop: shop) == refused(
       "line 1 of the job: run 2 is too long for one 3000 mm length, and the table has no coupling for 22 mm, even with bushes"
     )
   })
@@ -629,7 +615,7 @@ test "a long run is refused if the table has no coupling" with scenarios {
 
 test "a pipe's length in meters refuses the table" with scenarios {
   with_tool(() => {
-    expect lists_in_lengths("22 mm pipe, north 2 m", shop: "{elbows_only}P22-3,pipe,22,,,3\n")
+    expect lists_for("22 mm pipe, north 2 m", shop: "{elbows_only}P22-3,pipe,22,,,3\n")
       == refused("line 3 of the table: a pipe's length must be at least 500 mm, and not 3")
   })
 }
@@ -637,13 +623,13 @@ test "a pipe's length in meters refuses the table" with scenarios {
 test "the saw is from 0 to 10, and never changes the cut list" with scenarios {
   said = "22 mm pipe, up 1 m, north 7 m"
   with_tool(() => {
-    plain = lists_in_lengths(said)
-    expect lists_in_lengths(said, "--saw 0") == plain
-    widest = lists_in_lengths(said, "--saw 10")
+    plain = lists_for(said)
+    expect lists_for(said, "--saw 0") == plain
+    widest = lists_for(said, "--saw 10")
     expect widest.exit_code == 0 and widest.stdout != plain.stdout
     expect widest.stdout.cut_text("Picking list").0 == plain.stdout.cut_text("Picking list").0
     for bad in ["--saw 11", "--saw -1", "--saw 2.5", "--saw 2mm", "--saw=", "--saw"] {
-      result = lists_in_lengths(said, bad)
+      result = lists_for(said, bad)
       expect result.exit_code == 2 and result.stdout == "" and result.stderr.contains("--saw")
     }
   })
@@ -651,7 +637,7 @@ test "the saw is from 0 to 10, and never changes the cut list" with scenarios {
 
 test "each open end is sawn longer, and the plan goes by Sawn" with scenarios {
   with_tool(() => {
-    expect lists_in_lengths(
+    expect lists_for(
       "22 mm pipe, north 1.2 m, up 800 mm, a 15 mm branch east 600 mm, back, up 500 mm",
       "--trim 50",
     )
@@ -685,7 +671,7 @@ test "each open end is sawn longer, and the plan goes by Sawn" with scenarios {
 test "a piece that's open at both ends gets the trim twice, and may take a longer length"
     with scenarios {
   with_tool(() => {
-    expect lists_in_lengths("north 1950 mm in 22", "--trim 30") == printed("""
+    expect lists_for("north 1950 mm in 22", "--trim 30") == printed("""
       Pipe run sketch
 
       Cut list (mm)
@@ -705,7 +691,7 @@ test "a piece that's open at both ends gets the trim twice, and may take a longe
 
 test "a tee's unused outlet gets no trim" with scenarios {
   with_tool(() => {
-    expect lists_in_lengths(
+    expect lists_for(
       "22 mm pipe, north 600 mm, up 750 mm, a 15 mm branch east 400 mm",
       "--trim 300",
     )
@@ -736,7 +722,7 @@ test "a tee's unused outlet gets no trim" with scenarios {
 
 test "the pieces are ordered by Sawn, and Left falls by it and the saw" with scenarios {
   with_tool(() => {
-    expect lists_in_lengths("22 mm pipe, north 960 mm, up 1 m, east 970 mm", "--trim 56 --saw 3")
+    expect lists_for("22 mm pipe, north 960 mm, up 1 m, east 970 mm", "--trim 56 --saw 3")
       == printed("""
         Pipe run sketch
 
@@ -762,7 +748,7 @@ test "the pieces are ordered by Sawn, and Left falls by it and the saw" with sce
 
 test "a split run only gets trim on the piece at its open end" with scenarios {
   with_tool(() => {
-    expect lists_in_lengths("22 mm pipe, up 1 m, north 4 m", "--trim 75") == printed("""
+    expect lists_for("22 mm pipe, up 1 m, north 4 m", "--trim 75") == printed("""
       Pipe run sketch
 
       Cut list (mm)
@@ -787,9 +773,9 @@ test "a split run only gets trim on the piece at its open end" with scenarios {
 }
 
 test "a short run gets no trim, and a diameter with no lengths totals its Sawn" with scenarios {
-  shop = samples.lengths_table.replace("P15-3,pipe,15,,,3000,", "")
+  shop = small_table_without(["P15-3"])
   with_tool(() => {
-    result = lists_in_lengths(
+    result = lists_for(
       "22 mm pipe, north 1 m, a 15 mm branch up 700 mm, east 400 mm, back, north 20 mm",
       "--trim 40",
       shop,
@@ -827,7 +813,7 @@ test "a short run gets no trim, and a diameter with no lengths totals its Sawn" 
 
 test "a trim of 0 adds no columns" with scenarios {
   with_tool(() => {
-    expect lists_in_lengths("north 1950 mm in 22", "--trim 0") == printed("""
+    expect lists_for("north 1950 mm in 22", "--trim 0") == printed("""
       Pipe run sketch
 
       Cut list (mm)
@@ -848,28 +834,10 @@ test "a trim of 0 adds no columns" with scenarios {
 test "the trim is whole millimeters from 0 to 300" with scenarios {
   with_tool(() => {
     for bad in ["--trim 301", "--trim -1", "--trim 2.5", "--trim 50mm", "--trim=", "--trim"] {
-      result = lists_in_lengths("north 1 m in 22", bad)
+      result = lists_for("north 1 m in 22", bad)
       expect result.exit_code == 2 and result.stdout == "" and result.stderr.contains("--trim")
     }
   })
-}
-
-const tees_table = """
-  code,kind,size,face,depth,length,description
-  E15,elbow,15,20,11,,Copper elbow 15
-  E22,elbow,22,28,16,,Copper elbow 22
-  T15,tee,15,20,11,,Copper tee 15
-  T22,tee,22,29,16,,Copper tee 22
-  T22-22-15,tee,22x22x15,25x25x24,16x16x11,,Copper reducing tee 22 x 22 x 15
-  T22-15-15,tee,22x15x15,25x23x24,16x11x11,,Copper reducing tee 22 x 15 x 15
-  C22,coupling,22,17,16,,Copper coupling 22
-  P22-3,pipe,22,,,3000,Copper tube 22 x 3 m
-  P22-2,pipe,22,,,2000,Copper tube 22 x 2 m
-  P15-3,pipe,15,,,3000,Copper tube 15 x 3 m
-  """
-
-fn lists_with_tees(said: Str, options: Str = "") -> CommandResult {
-  lists_in_lengths(said, options, tees_table)
 }
 
 test "back goes to the right tee after back, off the tee" with scenarios {
@@ -880,7 +848,7 @@ test "back goes to the right tee after back, off the tee" with scenarios {
     back, back, straight on 1 m
     """
   with_tool(() => {
-    expect lists_with_tees(said) == printed("""
+    expect lists_for(said) == printed("""
       Pipe run sketch
 
       Cut list (mm)
@@ -894,7 +862,7 @@ test "back goes to the right tee after back, off the tee" with scenarios {
 
       Picking list
       Quantity  Code       Description
-             2  P15-3      Copper tube 15 x 3 m
+             2  P15-3      15 mm pipe, 3000 mm
              1  P22-3      Copper tube 22 x 3 m
              2  T15        Copper tee 15
              1  T22-22-15  Copper reducing tee 22 x 22 x 15
@@ -914,7 +882,7 @@ test "back goes to the right tee after back, off the tee" with scenarios {
 test "back to the main is still read after back, off the tee" with scenarios {
   said = "22 mm pipe, north 2 m, branch left 1 m, back, off the tee, north 1 m, branch left 600 mm in 15, back to the main, north 500 mm"
   with_tool(() => {
-    expect lists_with_tees(said) == printed("""
+    expect lists_for(said) == printed("""
       Pipe run sketch
 
       Cut list (mm)
@@ -927,7 +895,7 @@ test "back to the main is still read after back, off the tee" with scenarios {
 
       Picking list
       Quantity  Code       Description
-             1  P15-3      Copper tube 15 x 3 m
+             1  P15-3      15 mm pipe, 3000 mm
              1  P22-2      Copper tube 22 x 2 m
              1  P22-3      Copper tube 22 x 3 m
              1  T22        Copper tee 22
@@ -951,7 +919,7 @@ test "a tee's size doesn't reduce the main" with scenarios {
   )
 
   with_tool(() => {
-    expect lists_with_tees(said) == refused(
+    expect lists_for(said) == refused(
       `line 1 of the job: 15 mm was said of a tee or a branch, but this run goes straight on: leave the size out, or to resize the main, say "straight on 1 m in 15"`
     )
   })
@@ -959,7 +927,7 @@ test "a tee's size doesn't reduce the main" with scenarios {
 
 test "a diameter isn't swapped with the length after it" with scenarios {
   with_tool(() => {
-    expect lists_with_tees("22 mm diameter 2 m north") == refused(
+    expect lists_for("22 mm diameter 2 m north") == refused(
       `line 1 of the job: the number before "diameter" could be the diameter: say "22 mm pipe" or "in 22"`
     )
   })
@@ -967,9 +935,7 @@ test "a diameter isn't swapped with the length after it" with scenarios {
 
 test "a branch's length, and a half meter, aren't taken for the run before" with scenarios {
   with_tool(() => {
-    expect lists_with_tees(
-      "22 mm pipe, east 1 m to a 2 m branch up, north 1 m and a half meter west"
-    )
+    expect lists_for("22 mm pipe, east 1 m to a 2 m branch up, north 1 m and a half meter west")
       == printed("""
         Pipe run sketch
 
@@ -999,7 +965,7 @@ test "a branch's length, and a half meter, aren't taken for the run before" with
 
 test "a joint is moved, so that the first piece has room for its trim" with scenarios {
   with_tool(() => {
-    expect lists_with_tees("22 mm pipe, north 4 m, up 1 m", "--trim 50") == printed("""
+    expect lists_for("22 mm pipe, north 4 m, up 1 m", "--trim 50") == printed("""
       Pipe run sketch
 
       Cut list (mm)
@@ -1025,7 +991,7 @@ test "a joint is moved, so that the first piece has room for its trim" with scen
 
 test "a run is split if it only outgrows the stock with its trim" with scenarios {
   with_tool(() => {
-    expect lists_with_tees("22 mm pipe, up 1 m, north 3 m", "--trim 50") == printed("""
+    expect lists_for("22 mm pipe, up 1 m, north 3 m", "--trim 50") == printed("""
       Pipe run sketch
 
       Cut list (mm)
@@ -1052,7 +1018,7 @@ test "a run is split if it only outgrows the stock with its trim" with scenarios
 
 test "a joint is added, so that the last piece has room for its trim" with scenarios {
   with_tool(() => {
-    expect lists_with_tees("north 5950 mm in 22", "--trim 50") == printed("""
+    expect lists_for("north 5950 mm in 22", "--trim 50") == printed("""
       Pipe run sketch
 
       Cut list (mm)

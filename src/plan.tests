@@ -114,8 +114,9 @@ test "every junction among nested branches gets a fitting of its shape and sizes
   expect made == work.wanted.sorted_by(wanted => wanted.node)
 }
 
+// With no reducer, a joint in 15 mm pipe is bushed down on both sides.
 fn from_lengths(text: Str, trim: Trim = 0) -> Plan {
-  make(job.read(text), catalog.read(samples.lengths_table), trim: trim)
+  make(job.read(text), catalog.read(samples.small_table_without(["R22-15"])), trim: trim)
 }
 
 test "a run is split just when its cut length is more than the longest stock" {

@@ -14,18 +14,27 @@ pub fn shop() -> Catalog { catalog.read(shop_table.utf8_lossy()) }
 fn shop_fittings() -> Catalog { Catalog { ..shop(), lengths: [] } }
 pub fn planned(text: Str) -> Plan { plan.make(job.read(text), shop_fittings()) }
 
-// A shop that sells pipe in lengths. It has to bush its coupling down for 15 mm pipe.
-pub const lengths_table = """
+// The table for the cases that were worked out by hand. It has no coupling for 15 mm pipe.
+pub const small_table = """
   code,kind,size,face,depth,length,description
   E15,elbow,15,20,11,,Copper elbow 15
   E22,elbow,22,28,16,,Copper elbow 22
+  E22-15,elbow,22x15,26x23,16x11,,Copper reducing elbow 22 x 15
+  T15,tee,15,20,11,,Copper tee 15
+  T22,tee,22,29,16,,Copper tee 22
   T22-22-15,tee,22x22x15,25x25x24,16x16x11,,Copper reducing tee 22 x 22 x 15
+  T22-15-15,tee,22x15x15,25x23x24,16x11x11,,Copper reducing tee 22 x 15 x 15
   C22,coupling,22,17,16,,Copper coupling 22
+  R22-15,reducer,22x15,19x14,16x11,,Copper reducing coupling 22 x 15
   B22-15,bush,22x15,32,11,,Copper fitting reducer 22 x 15
   P22-3,pipe,22,,,3000,Copper tube 22 x 3 m
   P22-2,pipe,22,,,2000,Copper tube 22 x 2 m
   P15-3,pipe,15,,,3000,
   """
+
+pub fn small_table_without(codes: [Str]) -> Text {
+  small_table.lines().filter(row => not codes.has(row.cut(',').0)).join("\n")
+}
 
 // The shop's fittings, with no 28 mm lengths, and others so short that many runs are split.
 pub fn offcut_shop() -> Catalog {
