@@ -12,6 +12,7 @@ fn with_tool(scene: fn()) {
 }
 
 const no_lengths: Text = small_table_without(["P22-3", "P22-2", "P15-3"])
+const one_length: Text = small_table_without(["P22-2", "P15-3"])
 
 fn lists_for(said: Str, options: Str = "", shop: Str = small_table) -> CommandResult {
   write_file("shop", shop)
@@ -100,7 +101,9 @@ test "bad input is refused, and nothing is saved" with scenarios {
 test "an input is never overwritten" with scenarios {
   with_tool(() => {
     expect run_command("job -f table -o job") == refused("--out is one of the inputs")
+    expect run_command("job -f table -o ./job") == refused("--out is one of the inputs")
     expect run_command("job -f table -o ./table") == refused("--out is one of the inputs")
+    expect read_file("job") == spec_job
   })
 }
 
@@ -1039,5 +1042,174 @@ test "a joint is added, so that the last piece has room for its trim" with scena
          2  P22-3    3000   1b  2896   104
          3  P22-2    2000   1c   150  1850
       """)
+  })
+}
+
+test "a title keeps its #, and a run that collides is still cut" with scenarios {
+  said = """
+    job: Flat #3
+    # from the meter
+    22 mm pipe, north 2 m  # along the wall
+    east one, south one, west two
+    """
+  with_tool(() => {
+    result = lists_for(said, shop: one_length)
+    expect result.exit_code == 1
+    expect result.stderr == "piperun: Run 4 collides with run 1.\n"
+    expect result.stdout == """
+      Flat #3
+
+      Cut list (mm)
+      Run  Dia  Way    Stated  From    Enters  Allow  To      Enters  Allow   Cut
+        1   22  north    2000  open         -      0  A: E22      16     12  1988
+        2   22  east     1000  A: E22      16     12  B: E22      16     12   976
+        3   22  south    1000  B: E22      16     12  C: E22      16     12   976
+        4   22  west     2000  C: E22      16     12  open         -      0  1988
+
+      Picking list
+      Quantity  Code   Description
+             3  E22    Copper elbow 22
+             2  P22-3  Copper tube 22 x 3 m
+
+      Cutting plan (mm)
+      Pipe  Code   Length  Run   Cut  Left
+         1  P22-3    3000    1  1988  1012
+                             2   976    36
+         2  P22-3    3000    4  1988  1012
+                             3   976    36
+
+      Run 4 collides with run 1.
+
+      """
+  })
+}
+
+test "lengths are said in words, and runs in line get a coupling or a reducer" with scenarios {
+  said = "22 mm pipe, north two and a half meters, straight on twelve hundred mil, reduce to 15, straight on 80 cm, up a meter and a half, left half a meter"
+  with_tool(() => {
+    expect lists_for(said, shop: one_length) == printed("""
+      Pipe run sketch
+
+      Cut list (mm)
+      Run  Dia  Way    Stated  From       Enters  Allow  To         Enters  Allow   Cut
+        1   22  north    2500  open            -      0  A: C22         16      1  2499
+        2   22  north    1200  A: C22         16      1  B: R22-15      16      3  1196
+        3   15  north     800  B: R22-15      11      3  C: E15         11      9   788
+        4   15  up       1500  C: E15         11      9  D: E15         11      9  1482
+        5   15  west      500  D: E15         11      9  open            -      0   491
+
+      Picking list
+      Quantity  Code    Description
+             1  C22     Copper coupling 22
+             2  E15     Copper elbow 15
+             2  P22-3   Copper tube 22 x 3 m
+             1  R22-15  Copper reducing coupling 22 x 15
+       2761 mm  pipe    15 mm pipe, in 3 pieces
+
+      Cutting plan (mm)
+      Pipe  Code   Length  Run   Cut  Left
+         1  P22-3    3000    1  2499   501
+         2  P22-3    3000    2  1196  1804
+      """)
+  })
+}
+
+test "a size that a comma parts from its tee is the run's own" with scenarios {
+  said = "22 mm pipe, north 2 m, a tee, in 15, straight on 1 m, back, left 600 mm"
+  with_tool(() => {
+    expect lists_for(said, shop: one_length) == printed("""
+      Pipe run sketch
+
+      Cut list (mm)
+      Run  Dia  Way    Stated  From             Enters  Allow  To      Enters  Allow   Cut
+        1   22  north    2000  open                  -      0  A: T22      16     13  1987
+        2   15  north    1000  A: T22 + B22-15      11     34  open         -      0   966
+        3   22  west      600  A: T22               16     13  open         -      0   587
+
+      Picking list
+      Quantity  Code    Description
+             1  B22-15  Copper fitting reducer 22 x 15
+             1  P22-3   Copper tube 22 x 3 m
+             1  T22     Copper tee 22
+        966 mm  pipe    15 mm pipe, in 1 piece
+
+      Cutting plan (mm)
+      Pipe  Code   Length  Run   Cut  Left
+         1  P22-3    3000    1  1987  1013
+                             3   587   426
+      """)
+  })
+}
+
+test "both ends of a tee take the size that was said of it, if the main arrives by its side"
+    with scenarios {
+  said = "22 mm pipe, north 2 m, a branch in 15 and a half meter left, back, off the 15 mm tee, right 400 mm"
+  with_tool(() => {
+    expect lists_for(said, shop: one_length) == printed("""
+      Pipe run sketch
+
+      Cut list (mm)
+      Run  Dia  Way    Stated  From             Enters  Allow  To      Enters  Allow   Cut
+        1   22  north    2000  open                  -      0  A: T22      16     13  1987
+        2   15  west      500  A: T22 + B22-15      11     34  open         -      0   466
+        3   15  east      400  A: T22 + B22-15      11     34  open         -      0   366
+
+      Picking list
+      Quantity  Code    Description
+             2  B22-15  Copper fitting reducer 22 x 15
+             1  P22-3   Copper tube 22 x 3 m
+             1  T22     Copper tee 22
+        832 mm  pipe    15 mm pipe, in 2 pieces
+
+      Cutting plan (mm)
+      Pipe  Code   Length  Run   Cut  Left
+         1  P22-3    3000    1  1987  1013
+      """)
+  })
+}
+
+test "the tee after back is refused if no run follows" with scenarios {
+  with_tool(() => {
+    expect lists_for("22 mm pipe, north 2 m, branch left 1 m, back, off the tee")
+      == refused("line 1 of the job: a branch needs a direction and a length")
+  })
+}
+
+test "a table may have semicolons, capitals, and its own columns in its own order" with scenarios {
+  shop = """
+    Kind;Shelf;Depth;Face;Size;Code;Length
+    Elbow;A1;16x11;26x23;22x15;E22-15;
+
+    Pipe;rack;;;15;P15-2;2000
+    """
+  with_tool(() => {
+    expect lists_for("up 900 mm in 15, east 1.25 m in 22", shop: shop) == printed("""
+      Pipe run sketch
+
+      Cut list (mm)
+      Run  Dia  Way   Stated  From       Enters  Allow  To         Enters  Allow   Cut
+        1   15  up       900  open            -      0  A: E22-15      11     12   888
+        2   22  east    1250  A: E22-15      16     10  open            -      0  1240
+
+      Picking list
+      Quantity  Code    Description
+             1  E22-15  elbow 22x15
+             1  P15-2   15 mm pipe, 2000 mm
+       1240 mm  pipe    22 mm pipe, in 1 piece
+
+      Cutting plan (mm)
+      Pipe  Code   Length  Run  Cut  Left
+         1  P15-2    2000    1  888  1112
+      """)
+  })
+}
+
+test "a run that only needs a coupling for its trim is refused if the table has none"
+    with scenarios {
+  shop = "{elbows_only}P22-3,pipe,22,,,3000\n"
+  with_tool(() => {
+    expect lists_for("22 mm pipe, up 1 m, north 3 m", "--trim 13", shop) == refused(
+      "line 1 of the job: run 2 is too long for one 3000 mm length with its trim, and the table has no coupling for 22 mm, even with bushes"
+    )
   })
 }
