@@ -102,24 +102,54 @@ data Untaken { diameter: Mm, line: Int }
 data Phrase {
   way: Way? = none,
   length: Mm? = none,
-  diameter: Mm? = none,
-  is_tees_size: Bool = false,  // The diameter was said of a tee or a branch.
-  is_branch: Bool = false,
-  has_only_tee: Bool = false,   // It's a branch by the word "tee", and "branch" hasn't been said.
-  names_old_tee: Bool = false,  // "The tee" was said of the one that "back" has reached.
+  diameter: Diameter? = none,
+  tee: Tee = :unsaid,
   is_back: Bool = false,
   was_half_at_to: Bool = false,  // It had just one of its way and its length at the last "to".
 }
 
+// A diameter that's said of a tee or a branch can't resize the main.
+data Diameter { size: Mm, is_of_tee: Bool = false }
+
+// What a phrase has said of a tee at its run's start.
+type Tee =
+  | unsaid
+  | reached    // It spoke of the one that "back" has reached, which starts no branch.
+  | new(Noun)  // The run is a branch, and this is the last word that said so.
+
+// What a phrase asks for, once it's complete.
+type Request = go_back | run(Way, Mm) | change_to(Mm)
+
 fn Phrase.is_before_run(self) -> Bool { @way is none and @length is none }
 fn Phrase.is_whole_run(self) -> Bool { @way is not none and @length is not none }
+fn Phrase.is_branch(self) -> Bool { @tee is :new(_) }
+fn Phrase.has_tees_size(self) -> Bool { @diameter is some(said) and said.is_of_tee }
 
-fn Phrase.add_diameter(edit self, diameter: Mm) {
+fn Phrase.add_diameter(edit self, size: Mm, is_of_tee: Bool = false) {
   if @diameter is some(first) {
-    fail unclear("one run has two diameters, {first} mm and {diameter} mm")
+    fail unclear("one run has two diameters, {first.size} mm and {size} mm")
   }
 
-  @diameter = diameter
+  @diameter = Diameter { size, is_of_tee }
+}
+
+// There's none while the phrase has more to come.
+fn Phrase.request(self) -> Request? {
+  if @is_back {
+    is_alone = @is_before_run() and @diameter is none and @tee is :unsaid
+    if not is_alone { fail unclear(back_is_not_alone) }
+    return :go_back
+  }
+
+  if @way is some(way) and @length is some(length) { return :run(way, length) }
+
+  // A diameter is only on its own if it's neither a run's nor a tee's.
+  said = try @diameter
+  if @is_before_run() and not @is_branch() and not said.is_of_tee {
+    :change_to(said.size)
+  } else {
+    none
+  }
 }
 
 type Walk {
@@ -143,7 +173,7 @@ spec fn has_tee(runs: [Run], node: Size) -> Bool {
 // Whether a run has this diameter, or it's kept for one that's still to come.
 spec fn keeps_diameter(walk: Walk, diameter: Mm) -> Bool {
   (any run in walk.runs { run.diameter == diameter })
-    or walk.phrase.diameter == diameter
+    or walk.phrase.diameter?.size == diameter
     or walk.place.untaken?.diameter == diameter
     or any tee in walk.tees { tee.untaken?.diameter == diameter }
 }
@@ -165,7 +195,7 @@ spec fn has_kind_of(phrase: Phrase, term: Term) -> Bool {
     :length(_) => phrase.length is not none
     :diameter(_) | :tee_size(_) | :reduce_to(_) | :increase_to(_) => phrase.diameter is not none
     :way(_) => phrase.way is not none
-    :branch(mention) => phrase.is_branch and (mention.noun is :tee or not phrase.has_only_tee)
+    :branch(mention) => phrase.tee is :new(last) and (mention.noun is :tee or last is :branch)
     :back | :back_to_main => phrase.is_back
     :to | :to_branch(_) | :to_long_branch | :pause | :stop => false
   }
@@ -184,7 +214,8 @@ spec fn is_of_old_tee(term: Term, walk: Walk) -> Bool {
 fn Walk.hear(edit self, term: Term) {
   // Speaking of the tee that "back" has reached starts no branch, and leaves no more to go back to.
   claim if is_of_old_tee(term, old self) {
-    succeeds and self == Walk { ..old self, phrase: Phrase { ..old @phrase, names_old_tee: true } }
+    tee = if (old @phrase).tee is :unsaid { Tee.reached } else { (old @phrase).tee }
+    succeeds and self == Walk { ..old self, phrase: Phrase { ..old @phrase, tee } }
   }
 
   // Any other of these is taken into the phrase, and never in place of another of its kind.
@@ -197,7 +228,7 @@ fn Walk.hear(edit self, term: Term) {
   // whole run. After "back" with no break, it's left for the phrase's end to refuse.
   claim if succeeds and term is :branch(mention) | :to_branch(mention) and mention.is_definite {
     if (old @runs).any(run => run.is_branch)
-        and not (old @phrase).is_branch
+        and (old @phrase).tee is not :new(_)
         and not @phrase.is_back {
       has_tee(old @runs, @place.node)
         or ((old @phrase).way is not none and (old @phrase).length is not none)
@@ -207,7 +238,7 @@ fn Walk.hear(edit self, term: Term) {
   // A diameter that's heard is kept, and none that was kept is lost.
   claim if succeeds
       and term is :diameter(said) | :tee_size(said) | :reduce_to(said) | :increase_to(said) {
-    @phrase.diameter == said and (term is not :tee_size(_) or @phrase.is_tees_size)
+    @phrase.diameter == Diameter { size: said, is_of_tee: term is :tee_size(_) }
   }
 
   claim every diameter: Mm {
@@ -233,10 +264,7 @@ fn Walk.hear(edit self, term: Term) {
       @phrase.length = terms.millimeters(quantity.amount, unit)
     }
     :diameter(diameter) => @phrase.add_diameter(diameter)
-    :tee_size(diameter) => {
-      @phrase.add_diameter(diameter)
-      @phrase.is_tees_size = true
-    }
+    :tee_size(diameter) => @phrase.add_diameter(diameter, is_of_tee: true)
     :reduce_to(diameter) => {
       if @place.diameter is some(held) and diameter > held {
         fail goes_wrong_way("reduce", diameter, held)
@@ -288,7 +316,7 @@ fn Walk.hear(edit self, term: Term) {
 
 // "The tee" could be one that the job already has, and then it mustn't make another.
 fn Walk.check_is_no_earlier_tee(self, mention: Mention) {
-  if not mention.is_definite or @phrase.is_branch or @phrase.is_back { return }
+  if not mention.is_definite or @phrase.is_branch() or @phrase.is_back { return }
 
   // A whole run leads to a new tee, and "back" has led to an old one.
   if @phrase.is_whole_run() or @has_just_gone_back() { return }
@@ -306,7 +334,7 @@ fn Walk.has_just_gone_back(self) -> Bool {
 
 fn Walk.hear_of_tee(edit self, mention: Mention) {
   if mention.is_definite and @has_just_gone_back() {
-    @phrase.names_old_tee = true
+    if @phrase.tee is :unsaid { @phrase.tee = :reached }
   } else {
     @start_branch(mention.noun)
   }
@@ -323,15 +351,14 @@ fn Walk.start_branch(edit self, noun: Noun) {
   @check_no_half_run_goes_to_tee()
 
   // In "a tee, branch left 600 mm", the branch is that tee's.
-  is_tees_own = noun is :branch and @phrase.has_only_tee and @phrase.is_before_run()
-  if @phrase.is_branch and not is_tees_own {
+  is_tees_own = noun is :branch and @phrase.tee is :new(:tee) and @phrase.is_before_run()
+  if @phrase.is_branch() and not is_tees_own {
     fail unclear(
       `"tee" or "branch" was said twice for one run: say it once, as in "a tee, left 600 mm"`
     )
   }
 
-  @phrase.is_branch = true
-  @phrase.has_only_tee = noun is :tee
+  @phrase.tee = :new(noun)
 }
 
 fn Walk.end_run_at_tee(edit self) {
@@ -385,33 +412,34 @@ fn Walk.end_phrase(edit self) {
     old @tees == @tees + [@place] and @runs == old @runs
   }
 
-  phrase = @phrase
-  if phrase.is_back {
-    if phrase != (Phrase { is_back: true }) { fail unclear(back_is_not_alone) }
-    @place.check_diameter_was_taken()
-    @place = @tees.pop() else fail unclear("there's no tee to go back to")
-    @follows_run = false
-  } else if phrase.way is some(way) and phrase.length is some(length) {
-    @add_run(way, length)
-  } else if phrase.diameter is some(diameter)
-      and phrase == (Phrase { diameter, names_old_tee: phrase.names_old_tee }) {
-    if @follows_run {
-      fail unclear("which run is in {diameter} mm? Say it within that run, or say \"reduce to\"")
-    }
-
-    // One that has waited at a tee isn't replaced by being said again.
-    if @follows_diameter or @place.untaken?.diameter != diameter {
-      @place.check_diameter_was_taken()
-    }
-
-    @place.diameter = diameter
-    @place.untaken = Untaken { diameter, line: @line }
-    @follows_diameter = true
-  } else {
-    return
+  request = @phrase.request() else return
+  match request {
+    :go_back => @go_back()
+    :run(way, length) => @add_run(way, length)
+    :change_to(diameter) => @change_to(diameter)
   }
 
   @phrase = Phrase {}
+}
+
+fn Walk.go_back(edit self) {
+  @place.check_diameter_was_taken()
+  @place = @tees.pop() else fail unclear("there's no tee to go back to")
+  @follows_run = false
+}
+
+// Takes a diameter that was said on its own.
+fn Walk.change_to(edit self, diameter: Mm) {
+  if @follows_run {
+    fail unclear("which run is in {diameter} mm? Say it within that run, or say \"reduce to\"")
+  }
+
+  // One that has waited at a tee isn't replaced by being said again.
+  if @follows_diameter or @place.untaken?.diameter != diameter { @place.check_diameter_was_taken() }
+
+  @place.diameter = diameter
+  @place.untaken = Untaken { diameter, line: @line }
+  @follows_diameter = true
 }
 
 fn Walk.add_run(edit self, way: Way, length: Mm) {
@@ -421,8 +449,8 @@ fn Walk.add_run(edit self, way: Way, length: Mm) {
       and run.from == (old @place).node
       and means(way, run.direction, old self)
       and run.length == length
-      and run.diameter == ((old @phrase).diameter else (old @place).diameter)
-      and run.is_branch == (old @phrase).is_branch
+      and run.diameter == ((old @phrase).diameter?.size else (old @place).diameter)
+      and run.is_branch == ((old @phrase).tee is :new(_))
   }
 
   // The walker moves to the run's far end. Going up or down doesn't turn them.
@@ -435,7 +463,7 @@ fn Walk.add_run(edit self, way: Way, length: Mm) {
 
   // A branch keeps the place that it left, with the main's diameter and facing.
   claim if succeeds {
-    if (old @phrase).is_branch {
+    if (old @phrase).tee is :new(_) {
       @tees.last() is some(tee)
         and @tees == old @tees + [tee]
         and tee == Place { ..old @place, untaken: tee.untaken }
@@ -445,22 +473,22 @@ fn Walk.add_run(edit self, way: Way, length: Mm) {
   }
 
   // A tee's size never resizes the run that goes straight on.
-  claim if succeeds and (old @phrase).is_tees_size and @runs.last() is some(run) {
+  claim if succeeds and (old @phrase).diameter?.is_of_tee == true and @runs.last() is some(run) {
     if means(:straight, run.direction, old self) { run.diameter == (old @place).diameter }
   }
 
   direction = @direction(way)
-  diameter = @phrase.diameter
+  diameter = @phrase.diameter?.size
     else @place.diameter
     else fail unclear(`the first run needs a diameter, as in "22 mm pipe"`)
-  if @phrase.is_tees_size and @place.diameter != diameter and @arriving() == direction {
+  if @phrase.has_tees_size() and @place.diameter != diameter and @arriving() == direction {
     fail unclear(
       "{diameter} mm was said of a tee or a branch, but this run goes straight on: leave the size out, or to resize the main, say \"straight on 1 m in {diameter}\""
     )
   }
 
   if @place.untaken?.diameter == diameter { @place.untaken = none }
-  if @phrase.is_branch {
+  if @phrase.is_branch() {
     if @runs.is_empty() { fail unclear("a branch needs a run to come off") }
 
     // If the branch has a size of its own, the main's diameter waits at the tee.
@@ -474,7 +502,7 @@ fn Walk.add_run(edit self, way: Way, length: Mm) {
     direction,
     length,
     diameter,
-    is_branch: @phrase.is_branch,
+    is_branch: @phrase.is_branch(),
     line: @line,
   })
 
@@ -516,8 +544,8 @@ fn Walk.direction(self, way: Way) -> Direction {
 
 // Whoever says "a 600 mm branch to the left" may think that they've given its length.
 fn Walk.check_sized_branch_has_length(self) {
-  diameter = @phrase.diameter else return
-  is_of_branch = @phrase.is_branch or @phrase.is_tees_size
+  diameter = @phrase.diameter?.size else return
+  is_of_branch = @phrase.is_branch() or @phrase.has_tees_size()
   if is_of_branch and @phrase.way is not none and @phrase.length is none {
     fail unclear(
       "a run has a direction, but no length ({diameter} mm is the branch's diameter: add a length, as in \"a 15 mm tee, left 1 m\")"
@@ -540,9 +568,7 @@ fn Walk.finish(self) {
     }
   }
 
-  if @phrase.is_branch or @phrase.names_old_tee {
-    fail unclear("a branch needs a direction and a length")
-  }
+  if @phrase.tee is not :unsaid { fail unclear("a branch needs a direction and a length") }
 
   for tee in @tees { tee.check_diameter_was_taken() }
   @place.check_diameter_was_taken()
