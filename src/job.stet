@@ -117,13 +117,18 @@ type Tee =
   | reached    // It spoke of the one that "back" has reached, which starts no branch.
   | new(Noun)  // The run is a branch, and this is the last word that said so.
 
+// The tee that "tee" or "branch" means, where it's said.
+type Meant =
+  | reached    // the one that "back" has reached, as in "back, off the tee"
+  | just_said  // the one in the same phrase, as "branch" does in "a tee, branch left 600 mm"
+  | new(Noun)
+
 // What a phrase asks for, once it's complete.
 type Request = go_back | run(Way, Mm) | change_to(Mm)
 
 fn Phrase.is_before_run(self) -> Bool { @way is none and @length is none }
 fn Phrase.is_whole_run(self) -> Bool { @way is not none and @length is not none }
 fn Phrase.is_branch(self) -> Bool { @tee is :new(_) }
-fn Phrase.has_tees_size(self) -> Bool { @diameter is some(said) and said.is_of_tee }
 
 fn Phrase.add_diameter(edit self, size: Mm, is_of_tee: Bool = false) {
   if @diameter is some(first) {
@@ -131,6 +136,54 @@ fn Phrase.add_diameter(edit self, size: Mm, is_of_tee: Bool = false) {
   }
 
   @diameter = Diameter { size, is_of_tee }
+}
+
+fn Phrase.add_tee(edit self, meant: Meant) {
+  match meant {
+    :reached => if @tee is :unsaid { @tee = :reached }
+    :just_said => @tee = :new(:branch)
+    :new(noun) => @start_branch(noun)
+  }
+}
+
+// Puts a tee at the start of the run.
+fn Phrase.start_branch(edit self, noun: Noun) {
+  if @is_whole_run() {
+    fail unclear(
+      `a tee could be at either end of this run: say "east 1 m to a tee" for the far end, or "a tee, east 1 m" for the start`
+    )
+  }
+
+  @check_no_half_run_goes_to_tee()
+  if @is_branch() {
+    fail unclear(
+      `"tee" or "branch" was said twice for one run: say it once, as in "a tee, left 600 mm"`
+    )
+  }
+
+  @tee = :new(noun)
+}
+
+// In "east to tee, 1 m", the tee is at the far end of a run that isn't complete.
+fn Phrase.check_no_half_run_goes_to_tee(self) {
+  if @was_half_at_to {
+    fail unclear(
+      `a run needs its direction and its length before "to a tee", as in "east 1 m to a tee"`
+    )
+  }
+}
+
+// Whoever says "a 600 mm branch to the left" may think that they've given its length. That shows
+// when they move on without one: to another direction, to "back" or to a stop. Each of those would
+// be refused anyway, and calls this first so that the message gives the real cause. A pause
+// doesn't, since the length may follow it.
+fn Phrase.check_size_was_not_meant_as_length(self) {
+  said = @diameter else return
+  if (@is_branch() or said.is_of_tee) and @way is not none and @length is none {
+    fail unclear(
+      "a run has a direction, but no length ({said.size} mm is the branch's diameter: add a length, as in \"a 15 mm tee, left 1 m\")"
+    )
+  }
 }
 
 // There's none while the phrase has more to come.
@@ -280,26 +333,23 @@ fn Walk.hear(edit self, term: Term) {
       @phrase.add_diameter(diameter)
     }
     :way(way) => {
-      @check_sized_branch_has_length()
+      @phrase.check_size_was_not_meant_as_length()
       if @phrase.way is not none {
         fail unclear("one run has two directions (put a comma between runs)")
       }
 
       @phrase.way = way
     }
-    :branch(mention) => {
-      @check_is_no_earlier_tee(mention)
-      @hear_of_tee(mention)
-    }
+    :branch(mention) => @phrase.add_tee(@tee_meant_by(mention))
     :to => @phrase.was_half_at_to = (@phrase.way is none) != (@phrase.length is none)
     :to_branch(mention) => {
-      @check_is_no_earlier_tee(mention)
+      meant = @tee_meant_by(mention)
       @end_run_at_tee()
-      @hear_of_tee(mention)
+      @phrase.add_tee(meant)
     }
     :to_long_branch => @end_run_at_tee()
     :back | :back_to_main => {
-      @check_sized_branch_has_length()
+      @phrase.check_size_was_not_meant_as_length()
       if @phrase.is_back { fail unclear(back_is_not_alone) }
       if term is :back_to_main and @tees.size > 1 {
         fail unclear(
@@ -314,72 +364,38 @@ fn Walk.hear(edit self, term: Term) {
   }
 }
 
-// "The tee" could be one that the job already has, and then it mustn't make another.
-fn Walk.check_is_no_earlier_tee(self, mention: Mention) {
-  if not mention.is_definite or @phrase.is_branch() or @phrase.is_back { return }
+// Decides which tee a mention means, from all that was said before it.
+fn Walk.tee_meant_by(self, mention: Mention) -> Meant {
+  has_just_gone_back = @place.node < @runs.size and @phrase.is_before_run() and not @phrase.is_back
+  if mention.is_definite and has_just_gone_back { return :reached }
 
-  // A whole run leads to a new tee, and "back" has led to an old one.
-  if @phrase.is_whole_run() or @has_just_gone_back() { return }
+  if mention.noun is :branch and @phrase.tee is :new(:tee) and @phrase.is_before_run() {
+    return :just_said
+  }
 
-  if @runs.any(run => run.is_branch) {
+  // Elsewhere "the tee" could be one that the job already has, and then it mustn't make another.
+  // But a whole run leads to a new one, and after a tee or "back" the phrase is refused for that.
+  could_be_earlier =
+    mention.is_definite and not (@phrase.is_whole_run() or @phrase.is_branch() or @phrase.is_back)
+  if could_be_earlier and @runs.any(run => run.is_branch) {
     fail unclear(
       `the job already has a tee, so "the tee" or "the branch" is unclear: say "a branch" for a new one, "back" to return, or just the next run to carry on`
     )
   }
-}
 
-fn Walk.has_just_gone_back(self) -> Bool {
-  @place.node < @runs.size and @phrase.is_before_run() and not @phrase.is_back
-}
-
-fn Walk.hear_of_tee(edit self, mention: Mention) {
-  if mention.is_definite and @has_just_gone_back() {
-    if @phrase.tee is :unsaid { @phrase.tee = :reached }
-  } else {
-    @start_branch(mention.noun)
-  }
-}
-
-// Puts a tee at the start of the run that's being said.
-fn Walk.start_branch(edit self, noun: Noun) {
-  if @phrase.is_whole_run() {
-    fail unclear(
-      `a tee could be at either end of this run: say "east 1 m to a tee" for the far end, or "a tee, east 1 m" for the start`
-    )
-  }
-
-  @check_no_half_run_goes_to_tee()
-
-  // In "a tee, branch left 600 mm", the branch is that tee's.
-  is_tees_own = noun is :branch and @phrase.tee is :new(:tee) and @phrase.is_before_run()
-  if @phrase.is_branch() and not is_tees_own {
-    fail unclear(
-      `"tee" or "branch" was said twice for one run: say it once, as in "a tee, left 600 mm"`
-    )
-  }
-
-  @phrase.tee = :new(noun)
+  :new(mention.noun)
 }
 
 fn Walk.end_run_at_tee(edit self) {
-  @check_no_half_run_goes_to_tee()
+  @phrase.check_no_half_run_goes_to_tee()
 
   // "Back to a tee" doesn't ask for a new one, so it's left to be refused.
   if not @phrase.is_back { @stop() }
 }
 
-// In "east to tee, 1 m", the tee is at the far end of a run that isn't complete.
-fn Walk.check_no_half_run_goes_to_tee(self) {
-  if @phrase.was_half_at_to {
-    fail unclear(
-      `a run needs its direction and its length before "to a tee", as in "east 1 m to a tee"`
-    )
-  }
-}
-
 fn Walk.stop(edit self) {
   @end_phrase()
-  @check_sized_branch_has_length()
+  @phrase.check_size_was_not_meant_as_length()
   if @phrase.way is not none { fail unclear("a run has a direction, but no length") }
   if @phrase.length is not none { fail unclear("a run has a length, but no direction") }
   @follows_run = false
@@ -481,7 +497,8 @@ fn Walk.add_run(edit self, way: Way, length: Mm) {
   diameter = @phrase.diameter?.size
     else @place.diameter
     else fail unclear(`the first run needs a diameter, as in "22 mm pipe"`)
-  if @phrase.has_tees_size() and @place.diameter != diameter and @arriving() == direction {
+  is_tees_size = @phrase.diameter?.is_of_tee else false
+  if is_tees_size and @place.diameter != diameter and @arriving() == direction {
     fail unclear(
       "{diameter} mm was said of a tee or a branch, but this run goes straight on: leave the size out, or to resize the main, say \"straight on 1 m in {diameter}\""
     )
@@ -540,17 +557,6 @@ fn Walk.direction(self, way: Way) -> Direction {
   }
 
   relative else fail unclear("the pipe isn't facing any way yet: say north, east, south or west")
-}
-
-// Whoever says "a 600 mm branch to the left" may think that they've given its length.
-fn Walk.check_sized_branch_has_length(self) {
-  diameter = @phrase.diameter?.size else return
-  is_of_branch = @phrase.is_branch() or @phrase.has_tees_size()
-  if is_of_branch and @phrase.way is not none and @phrase.length is none {
-    fail unclear(
-      "a run has a direction, but no length ({diameter} mm is the branch's diameter: add a length, as in \"a 15 mm tee, left 1 m\")"
-    )
-  }
 }
 
 fn Place.check_diameter_was_taken(self) {
