@@ -248,15 +248,15 @@ spec fn has_kind_of(phrase: Phrase, term: Term) -> Bool {
     :length(_) => phrase.length is not none
     :diameter(_) | :tee_size(_) | :reduce_to(_) | :increase_to(_) => phrase.diameter is not none
     :way(_) => phrase.way is not none
-    :branch(mention) => phrase.tee is :new(last) and (mention.noun is :tee or last is :branch)
+    :tee(mention) => phrase.tee is :new(last) and (mention.noun is :tee or last is :branch)
     :back | :back_to_main => phrase.is_back
-    :to | :to_branch(_) | :to_long_branch | :pause | :stop => false
+    :to | :pause | :stop => false
   }
 }
 
 // The term is "the tee" or "the branch", between "back" and the next run's direction or length.
 spec fn is_of_old_tee(term: Term, walk: Walk) -> Bool {
-  :branch(mention) = term else return false
+  :tee(mention) = term else return false
   mention.is_definite
     and walk.place.node < walk.runs.size
     and walk.phrase.way is none
@@ -264,22 +264,31 @@ spec fn is_of_old_tee(term: Term, walk: Walk) -> Bool {
     and not walk.phrase.is_back
 }
 
+spec fn ends_run(term: Term) -> Bool { term is :tee(mention) and mention.ends_run }
+
 fn Walk.hear(edit self, term: Term) {
   // Speaking of the tee that "back" has reached starts no branch, and leaves no more to go back to.
-  claim if is_of_old_tee(term, old self) {
+  claim if is_of_old_tee(term, old self) and not ends_run(term) {
     tee = if (old @phrase).tee is :unsaid { Tee.reached } else { (old @phrase).tee }
     succeeds and self == Walk { ..old self, phrase: Phrase { ..old @phrase, tee } }
   }
 
-  // Any other of these is taken into the phrase, and never in place of another of its kind.
-  claim if succeeds and term is not :to | :to_branch(_) | :to_long_branch | :pause | :stop {
-    is_of_old_tee(term, old self)
-      or (has_kind_of(@phrase, term) and not has_kind_of(old @phrase, term))
+  // Any other of these is taken into the phrase, and never in place of another of its kind. "To a
+  // tee" may first make a run of what was there.
+  claim if succeeds and term is not :to | :pause | :stop and not is_of_old_tee(term, old self) {
+    has_kind_of(@phrase, term)
+      and (not has_kind_of(old @phrase, term) or (ends_run(term) and @runs.size > (old @runs).size))
+  }
+
+  // So is the length in "a 2 m branch".
+  claim if succeeds and term is :tee(mention) and mention.length is not none {
+    @phrase.length is not none
+      and ((old @phrase).length is none or (ends_run(term) and @runs.size > (old @runs).size))
   }
 
   // Once there's a tee, "the tee" only starts a branch where there's one already, unless it ends a
   // whole run. After "back" with no break, it's left for the phrase's end to refuse.
-  claim if succeeds and term is :branch(mention) | :to_branch(mention) and mention.is_definite {
+  claim if succeeds and term is :tee(mention) and mention.is_definite {
     if (old @runs).any(run => run.is_branch)
         and (old @phrase).tee is not :new(_)
         and not @phrase.is_back {
@@ -307,15 +316,7 @@ fn Walk.hear(edit self, term: Term) {
   }
 
   match term {
-    :length(quantity) => {
-      if @phrase.length is not none {
-        fail unclear(`one run has two lengths (a diameter is said as "in 22 mm" or "22 mm pipe")`)
-      }
-
-      unit = quantity.unit else @implied_unit(quantity)
-      @unit = unit
-      @phrase.length = terms.millimeters(quantity.amount, unit)
-    }
+    :length(quantity) => @hear_length(quantity)
     :diameter(diameter) => @phrase.add_diameter(diameter)
     :tee_size(diameter) => @phrase.add_diameter(diameter, is_of_tee: true)
     :reduce_to(diameter) => {
@@ -340,14 +341,8 @@ fn Walk.hear(edit self, term: Term) {
 
       @phrase.way = way
     }
-    :branch(mention) => @phrase.add_tee(@tee_meant_by(mention))
+    :tee(mention) => @hear_tee(mention)
     :to => @phrase.was_half_at_to = (@phrase.way is none) != (@phrase.length is none)
-    :to_branch(mention) => {
-      meant = @tee_meant_by(mention)
-      @end_run_at_tee()
-      @phrase.add_tee(meant)
-    }
-    :to_long_branch => @end_run_at_tee()
     :back | :back_to_main => {
       @phrase.check_size_was_not_meant_as_length()
       if @phrase.is_back { fail unclear(back_is_not_alone) }
@@ -364,14 +359,37 @@ fn Walk.hear(edit self, term: Term) {
   }
 }
 
+fn Walk.hear_length(edit self, quantity: Quantity) {
+  if @phrase.length is not none {
+    fail unclear(`one run has two lengths (a diameter is said as "in 22 mm" or "22 mm pipe")`)
+  }
+
+  unit = quantity.unit else @implied_unit(quantity)
+  @unit = unit
+  @phrase.length = terms.millimeters(quantity.amount, unit)
+}
+
+fn Walk.hear_tee(edit self, mention: Mention) {
+  // This depends on the run that leads to the tee, so it's decided before that run is ended.
+  meant = @tee_meant_by(mention)
+  if mention.ends_run {
+    @phrase.check_no_half_run_goes_to_tee()
+
+    // "Back to a tee" doesn't ask for a new one, so it's left to be refused.
+    if not @phrase.is_back { @stop() }
+  }
+
+  if mention.length is some(length) { @hear_length(length) }
+  @phrase.add_tee(meant)
+}
+
 // Decides which tee a mention means, from all that was said before it.
 fn Walk.tee_meant_by(self, mention: Mention) -> Meant {
   has_just_gone_back = @place.node < @runs.size and @phrase.is_before_run() and not @phrase.is_back
   if mention.is_definite and has_just_gone_back { return :reached }
 
-  if mention.noun is :branch and @phrase.tee is :new(:tee) and @phrase.is_before_run() {
-    return :just_said
-  }
+  is_before_run = @phrase.is_before_run() and mention.length is none
+  if mention.noun is :branch and @phrase.tee is :new(:tee) and is_before_run { return :just_said }
 
   // Elsewhere "the tee" could be one that the job already has, and then it mustn't make another.
   // But a whole run leads to a new one, and after a tee or "back" the phrase is refused for that.
@@ -384,13 +402,6 @@ fn Walk.tee_meant_by(self, mention: Mention) -> Meant {
   }
 
   :new(mention.noun)
-}
-
-fn Walk.end_run_at_tee(edit self) {
-  @phrase.check_no_half_run_goes_to_tee()
-
-  // "Back to a tee" doesn't ask for a new one, so it's left to be refused.
-  if not @phrase.is_back { @stop() }
 }
 
 fn Walk.stop(edit self) {

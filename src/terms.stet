@@ -11,7 +11,9 @@ pub type Noun = tee | branch
 pub data Mention {
   noun: Noun,
   is_definite: Bool = false,  // "The" came before it, with at most a size between.
-}
+  ends_run: Bool = false,     // "To a" or "to the" did, as in "east 1 m to a tee".
+  length: Quantity? = none,   // of its run, as in "a 2 m branch"
+} where length is none or not is_definite
 
 pub type Term =
   | length(Quantity)
@@ -20,10 +22,8 @@ pub type Term =
   | reduce_to(Mm)
   | increase_to(Mm)
   | way(Way)
-  | branch(Mention)
+  | tee(Mention)
   | to
-  | to_branch(Mention)  // "to a tee", which ends the run before it
-  | to_long_branch      // the "to a" of "to a 2 m branch", which does too
   | back
   | back_to_main
   | pause  // A phrase may go on after this.
@@ -32,77 +32,34 @@ pub type Term =
 pub fn read_line(line: Str) -> List<Term> {
   var words = Words(line), terms = List<Term>(), is_after_the = false
   while not words.is_done() {
-    // These have to come before the quantity, which may be the tee's size.
-    is_definite = is_after_the
-    ends_run = is_after_to_a(words)
-    is_after_the = words.peek() == "the"
-    if words.quantity() is some(quantity) {
-      could_be_size = quantity.unit is none | some(:mm)
-      if Noun.from_name(words.peek()) is some(noun) {
-        if could_be_size {
-          _ = words.next()
-          terms.extend([branch(Mention { noun, is_definite }, ends_run), :tee_size(size(quantity))])
-        } else {
-          if ends_run { terms.push(:to_long_branch) }
-          terms.push(:length(quantity))
-        }
-      } else if words.accept("pipe") {
-        terms.push(diameter_before(words.peek(), size(quantity)))
-        is_after_the = is_definite
-      } else if could_be_size and words.peek() is "diameter" | "dia" {
-        fail Unclear {
-          message: "the number before \"{words.peek()}\" could be the diameter: say \"22 mm pipe\" or \"in 22\"",
-        }
-      } else {
-        terms.push(:length(quantity))
-      }
+    is_the = words.peek() == "the"
+    next = read_next(edit words, is_after_the)
 
-      continue
-    }
-
-    word = words.next()
-    match word {
-      "in" | "of" | "diameter" | "dia" => {
-        follows_tee = Noun.from_name(words.peek_back(2)) is not none
-        diameter = size_after(word, edit words)
-        terms.push(
-          if follows_tee { :tee_size(diameter) } else { diameter_before(words.peek(), diameter) }
-        )
-        is_after_the = is_definite
-      }
-      "reduce" | "increase" | "change" => {
-        _ = words.accept("to")
-        terms.extend([:stop, resize(word, size_after(word, edit words))])
-      }
-      "straight" => {
-        // In "straight up", it adds nothing.
-        if Direction.from_name(words.peek()) is none { terms.push(:way(:straight)) }
-      }
-      "back" => {
-        if words.accept("to the main") or words.accept("on the main") {
-          terms.push(:back_to_main)
-        } else {
-          _ = words.accept("to the tee") or words.accept("at the tee")
-          terms.push(:back)
-        }
-      }
-      "left" => terms.push(:way(:left))
-      "right" => terms.push(:way(:right))
-      "tee" => terms.push(branch(Mention { noun: :tee, is_definite }, ends_run))
-      "branch" => terms.push(branch(Mention { noun: :branch, is_definite }, ends_run))
-      "," | "and" => terms.push(:pause)
-      "then" | ";" | "." => terms.push(:stop)
-      "to" => terms.push(:to)
-      "a" | "the" | "for" | "go" | "going" | "run" | "turn" | "on" | "off" | "ahead" => {}
-      else => {
-        direction = Direction.from_name(word)
-          else fail Unclear { message: "\"{word}\" has no meaning here" }
-        terms.push(:way(:toward(direction)))
-      }
-    }
+    // "The" reaches across a diameter, as in "the 15 mm pipe tee", and across nothing else.
+    is_after_the = is_the or (is_after_the and next is [:diameter(_) | :tee_size(_)])
+    terms.append(next)
   }
 
   terms + [:stop]
+}
+
+// Reads a word, a measurement, or a tee and any measurement that's straight before it.
+fn read_next(edit words: Words, is_after_the: Bool) -> List<Term> {
+  ends_run = is_after_to_a(words)
+  quantity = words.quantity()
+  noun = Noun.from_name(words.peek()) else {
+    said = quantity else return read_word(edit words)
+    return [read_measurement(said, edit words)]
+  }
+
+  measurement = quantity.map(said => read_measurement(said, edit words))
+  _ = words.next()
+  tee = Mention { noun, is_definite: is_after_the, ends_run }
+  match measurement {
+    none => [:tee(tee)]
+    some(:length(length)) => [:tee(Mention { noun, ends_run, length })]
+    some(tee_size) => [:tee(tee), tee_size]
+  }
 }
 
 // In "to a hundred mm tee", the "a" is still to come, as part of the number.
@@ -111,12 +68,62 @@ fn is_after_to_a(words: Words) -> Bool {
     or (words.peek_back(1) == "to" and words.peek() == "a")
 }
 
-fn branch(mention: Mention, ends_run: Bool) -> Term {
-  if ends_run { :to_branch(mention) } else { :branch(mention) }
+// The word after a quantity shows whether it's a length or a diameter.
+fn read_measurement(quantity: Quantity, edit words: Words) -> Term {
+  could_be_size = quantity.unit is none | some(:mm)
+  if words.accept("pipe") or (could_be_size and is_noun(words.peek())) {
+    return diameter_beside([words.peek()], size(quantity))
+  }
+
+  if could_be_size and words.peek() is "diameter" | "dia" {
+    fail Unclear {
+      message: "the number before \"{words.peek()}\" could be the diameter: say \"22 mm pipe\" or \"in 22\"",
+    }
+  }
+
+  :length(quantity)
 }
 
-fn diameter_before(word: Str, diameter: Mm) -> Term {
-  if Noun.from_name(word) is none { :diameter(diameter) } else { :tee_size(diameter) }
+// Reads any word but "tee" or "branch", and those that belong with it.
+fn read_word(edit words: Words) -> List<Term> {
+  word = words.next()
+  match word {
+    "in" | "of" | "diameter" | "dia" => {
+      before: Text = words.peek_back(2)
+      diameter = size_after(word, edit words)
+      [diameter_beside([before, words.peek()], diameter)]
+    }
+    "reduce" | "increase" | "change" => {
+      _ = words.accept("to")
+      [:stop, resize(word, size_after(word, edit words))]
+    }
+    // In "straight up", it adds nothing.
+    "straight" => if Direction.from_name(words.peek()) is none { [:way(:straight)] } else { [] }
+    "back" => {
+      if words.accept("to the main") or words.accept("on the main") { return [:back_to_main] }
+      _ = words.accept("to the tee") or words.accept("at the tee")
+      [:back]
+    }
+    "left" => [:way(:left)]
+    "right" => [:way(:right)]
+    "," | "and" => [:pause]
+    "then" | ";" | "." => [:stop]
+    "to" => [:to]
+    "a" | "the" | "for" | "go" | "going" | "run" | "turn" | "on" | "off" | "ahead" => []
+    else => {
+      direction = Direction.from_name(word)
+        else fail Unclear { message: "\"{word}\" has no meaning here" }
+      [:way(:toward(direction))]
+    }
+  }
+}
+
+fn is_noun(word: Str) -> Bool { Noun.from_name(word) is not none }
+
+// A diameter is a tee's size just when "tee" or "branch" is its neighbor. That's the word after it,
+// or the word before the "in", "of", "diameter" or "dia" that brings it in.
+fn diameter_beside(neighbors: [Text], diameter: Mm) -> Term {
+  if neighbors.any(word => is_noun(word)) { :tee_size(diameter) } else { :diameter(diameter) }
 }
 
 table resize(word: Str, diameter: Mm) -> Term {

@@ -9,7 +9,7 @@ test "filler words are dropped" {
     :length(Quantity { amount: 1, unit: none }),
     :pause,
     :stop,
-    :branch(Mention { noun: :branch }),
+    :tee(Mention { noun: :branch }),
     :to,
     :way(:left),
     :stop,
@@ -25,6 +25,23 @@ test "a diameter is told from a length by the words around it" {
   expect read_line("reduce to fifteen") == [:stop, :reduce_to(15), :stop]
   expect read_line("increase to 28") == [:stop, :increase_to(28), :stop]
   expect read_line("change to 18") == [:stop, :diameter(18), :stop]
+}
+
+test "a tee is one term, with the words that lead to it and its run's length" {
+  expect read_line("the branch") == [:tee(Mention { noun: :branch, is_definite: true }), :stop]
+  expect read_line("to a tee") == [:to, :tee(Mention { noun: :tee, ends_run: true }), :stop]
+
+  length = Quantity { amount: 2, unit: :m }
+  expect read_line("to {each("a", "the")} 2 m branch")
+    == [:to, :tee(Mention { noun: :branch, ends_run: true, length }), :stop]
+}
+
+test "a diameter is a tee's size only if it's right beside that word" {
+  tee: Term = :tee(Mention { noun: :tee, is_definite: true })
+  expect read_line(each("the 15 mm tee", "the tee in 15")) == [tee, :tee_size(15), :stop]
+  expect read_line(each("the 15 mm pipe tee", "the dia 15 tee")) == [:tee_size(15), tee, :stop]
+  expect read_line("the tee 15 mm pipe") == [tee, :diameter(15), :stop]
+  expect read_line("the tee, in 15") == [tee, :pause, :diameter(15), :stop]
 }
 
 test "a word or a size that makes no sense is refused" {
