@@ -92,19 +92,26 @@ pub fn Words.accept(edit self, phrase: Str) -> Bool {
   true
 }
 
-// Reads a number and its unit, if a number comes next. The half is left for the next run in "1 m
-// and a half meter", and in a diameter's "15 and a half meter".
+// Reads a number and its unit, if a number comes next. "And a half" may come before the unit or
+// after.
 pub fn Words.quantity(edit self, is_diameter: Bool = false) -> Quantity? {
   var amount = try @number()
-  has_half = not (is_diameter and unit_named(@peek(3)) is some(:m)) and @accept("and a half")
+
+  // No diameter ends in half a meter, so in "in 15 and a half meter up" that's a length.
+  has_half = not (is_diameter and @unit_past_and_a_half() is some(:m)) and @accept("and a half")
   unit = unit_named(@peek())
   if unit is not none { @at += 1 }
-  if has_half or (unit_named(@peek(3)) is none and @accept("and a half")) {
+
+  // In "1 m and a half meter up", the half has a unit of its own, so it's the next run's.
+  if has_half or (@unit_past_and_a_half() is none and @accept("and a half")) {
     amount = amount.checked_add(0.5) else fail Unclear { message: "{amount} is too large" }
   }
 
   Quantity { amount, unit }
 }
+
+// The unit that would follow "and a half", if those three words came next.
+fn Words.unit_past_and_a_half(self) -> Unit? { unit_named(@peek(3)) }
 
 fn Words.number(edit self) -> Amount? {
   if @accept("half a") or @accept("a half") { return 0.5 }
