@@ -171,12 +171,18 @@ fn Words.tens(edit self) -> Int? {
   first
 }
 
-const below_twenty = "zero one two three four five six seven eight nine ten eleven twelve thirteen fourteen fifteen sixteen seventeen eighteen nineteen"
-const tens_from_twenty = "twenty thirty forty fifty sixty seventy eighty ninety"
+const below_twenty: List<Text> = [
+  "zero", "one", "two", "three", "four", "five", "six", "seven", "eight", "nine", "ten", "eleven",
+  "twelve", "thirteen", "fourteen", "fifteen", "sixteen", "seventeen", "eighteen", "nineteen",
+]
+
+const tens_from_twenty: List<Text> = [
+  "twenty", "thirty", "forty", "fifty", "sixty", "seventy", "eighty", "ninety",
+]
 
 fn small_number(word: Str) -> Int? {
-  if below_twenty.words().list().find(word) is some(number) { return number }
-  20 + 10 * (try tens_from_twenty.words().list().find(word))
+  if below_twenty.find_where(name => name == word) is some(number) { return number }
+  20 + 10 * (try tens_from_twenty.find_where(name => name == word))
 }
 
 table unit_named(word: Str) -> Unit? {
