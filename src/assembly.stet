@@ -5,10 +5,10 @@ import ./cutting { Mm, Socket }
 part proofs/assembly
 
 // A socket of a fitting, and the bushes that go into it, from the fitting outward.
-pub data Joint { socket: Socket, bushes: List<Bush> }
+pub data Outlet { socket: Socket, bushes: List<Bush> }
 
-// There's a joint for each pipe, in the order that the pipes were given.
-pub data Assembly { fitting: Fitting, joints: List<Joint> }
+// There's an outlet for each pipe, in the order that the pipes were given.
+pub data Assembly { fitting: Fitting, outlets: List<Outlet> }
 
 // Each bush goes into a socket of its spigot's size, and the last socket is the pipe's size.
 pub spec fn steps_down(socket: Int, bushes: [Bush], pipe: Int) -> Bool {
@@ -18,17 +18,17 @@ pub spec fn steps_down(socket: Int, bushes: [Bush], pipe: Int) -> Bool {
     and every i in 1..bushes.size { bushes[i].spigot == bushes[i - 1].socket.diameter }
 }
 
-pub spec fn takes(joint: Joint, pipe: Int) -> Bool {
-  steps_down(joint.socket.diameter, joint.bushes, pipe)
+pub spec fn takes(outlet: Outlet, pipe: Int) -> Bool {
+  steps_down(outlet.socket.diameter, outlet.bushes, pipe)
 }
 
-// How far the outer end of a joint's bush is from the center of the fitting. It stands on the
+// How far the outer end of an outlet's bush is from the center of the fitting. It stands on the
 // bottom of the socket before it.
-spec fn outer_end(joint: Joint, bush: Int) -> Int {
-  require 0 <= bush < joint.bushes.size
+spec fn outer_end(outlet: Outlet, bush: Int) -> Int {
+  require 0 <= bush < outlet.bushes.size
 
-  inner = joint.bushes[..bush].sum(other => other.socket.face - other.socket.depth)
-  joint.socket.face - joint.socket.depth + inner + joint.bushes[bush].socket.face
+  inner = outlet.bushes[..bush].sum(other => other.socket.face - other.socket.depth)
+  outlet.socket.face - outlet.socket.depth + inner + outlet.bushes[bush].socket.face
 }
 
 // The length of some bushes once they're pushed together.
@@ -37,13 +37,13 @@ spec fn stacked(bushes: [Bush]) -> Int {
   max(first.socket.face, first.socket.face - first.socket.depth + stacked(bushes[1..]))
 }
 
-// How far a joint reaches from the center of its fitting.
-spec fn reach(joint: Joint) -> Int {
-  max(joint.socket.face, joint.socket.face - joint.socket.depth + stacked(joint.bushes))
+// How far an outlet reaches from the center of its fitting.
+spec fn reach(outlet: Outlet) -> Int {
+  max(outlet.socket.face, outlet.socket.face - outlet.socket.depth + stacked(outlet.bushes))
 }
 
 // The socket that the pipe itself meets, measured from the center of the fitting.
-pub fn Joint.mouth(self) -> Socket {
+pub fn Outlet.mouth(self) -> Socket {
   claim result.diameter
     == if @bushes.size == 0 { @socket.diameter } else { @bushes[@bushes.size - 1].socket.diameter }
   claim result.face - result.depth
@@ -76,7 +76,7 @@ pub fn Joint.mouth(self) -> Socket {
 }
 
 pub fn Assembly.parts(self) -> List<Part> {
-  [@fitting.part] + @joints.flat_map(joint => joint.bushes.map(bush => bush.part))
+  [@fitting.part] + @outlets.flat_map(outlet => outlet.bushes.map(bush => bush.part))
 }
 
 // Returns the assembly with the fewest parts, and of those the most compact. A tie goes to the
@@ -103,9 +103,9 @@ pub fn choose(stock: Catalog, shape: Shape, pipes: [Mm]) -> Assembly? {
   best = try most_compact(stock.fittings, shape, chains)
   spec found = best
   proof made_suits(found, stock, shape, pipes, chains)
-  joints =
-    List.filled_by(pipes.size, i => with_earliest_bushes(best.joints[i], chains[i], stock.bushes))
-  chosen = Assembly { fitting: best.fitting, joints }
+  outlets =
+    List.filled_by(pipes.size, i => with_earliest_bushes(best.outlets[i], chains[i], stock.bushes))
+  chosen = Assembly { fitting: best.fitting, outlets }
   proof replacing_keeps(chosen, found, stock, shape, pipes, chains)
   chosen
 }
@@ -139,24 +139,24 @@ fn better(take first: Assembly?, take second: Assembly?) -> Assembly? {
 // The assembly uses each socket of its fitting once, with a tee's branch as the branch, and takes
 // these pipes.
 pub spec fn suits(chosen: Assembly, shape: Shape, pipes: [Mm]) -> Bool {
-  joints = chosen.joints
+  outlets = chosen.outlets
   sockets = chosen.fitting.sockets
   chosen.fitting.shape == shape
-    and joints.size == pipes.size == sockets.size
-    and ((joints[0].socket == sockets[0] and joints[1].socket == sockets[1])
-      or (joints[0].socket == sockets[1] and joints[1].socket == sockets[0]))
-    and (joints.size == 2 or joints[2].socket == sockets[2])
-    and every i in 0..pipes.size { takes(joints[i], pipes[i]) }
+    and outlets.size == pipes.size == sockets.size
+    and ((outlets[0].socket == sockets[0] and outlets[1].socket == sockets[1])
+      or (outlets[0].socket == sockets[1] and outlets[1].socket == sockets[0]))
+    and (outlets.size == 2 or outlets[2].socket == sockets[2])
+    and every i in 0..pipes.size { takes(outlets[i], pipes[i]) }
 }
 
 pub spec fn is_stocked(chosen: Assembly, stock: Catalog) -> Bool {
-  stock.fittings.has(chosen.fitting) and every joint in chosen.joints {
-    every bush in joint.bushes { stock.bushes.has(bush) }
+  stock.fittings.has(chosen.fitting) and every outlet in chosen.outlets {
+    every bush in outlet.bushes { stock.bushes.has(bush) }
   }
 }
 
-spec fn bush_count(built: Assembly) -> Int { built.joints.sum(joint => joint.bushes.size) }
-spec fn total_reach(built: Assembly) -> Int { built.joints.sum(joint => reach(joint)) }
+spec fn bush_count(built: Assembly) -> Int { built.outlets.sum(outlet => outlet.bushes.size) }
+spec fn total_reach(built: Assembly) -> Int { built.outlets.sum(outlet => reach(outlet)) }
 
 // One was found, and it has fewer parts than the other, or as many and is at least as compact.
 pub spec fn beats(found: Assembly?, other: Assembly) -> Bool {
@@ -168,7 +168,7 @@ pub spec fn beats(found: Assembly?, other: Assembly) -> Bool {
 fn Assembly.bulk(self) -> (Int, Int) {
   claim result.0 == bush_count(self) and result.1 == total_reach(self)
 
-  (@joints.sum(joint => joint.bushes.size), @joints.sum(joint => joint.mouth().face))
+  (@outlets.sum(outlet => outlet.bushes.size), @outlets.sum(outlet => outlet.mouth().face))
 }
 
 // For each size of socket, the bushes that bring it down to one size of pipe.
@@ -186,31 +186,31 @@ fn assemble(fitting: Fitting, is_turned: Bool, chains: [Chains]) -> Assembly? {
       beats(result, other)
     }
   } by {
-    if result is some(built) { joint_by_joint(built, other, chains) }
+    if result is some(built) { outlet_by_outlet(built, other, chains) }
   }
 
-  var sockets = fitting.sockets, joints = List<Joint>()
+  var sockets = fitting.sockets, outlets = List<Outlet>()
   if is_turned { sockets.swap(0, 1) }
   for i, socket in sockets {
-    joints.push(Joint { socket, bushes: try chains[i].get(socket.diameter) })
+    outlets.push(Outlet { socket, bushes: try chains[i].get(socket.diameter) })
   }
 
-  Assembly { fitting, joints }
+  Assembly { fitting, outlets }
 }
 
 // A longer bush is just as compact if it's hidden inside another part, so the shortest chain may
 // tie with earlier rows of the table. This swaps those in, from the fitting outward.
-fn with_earliest_bushes(joint: Joint, chains: Chains, bushes: [Bush]) -> Joint {
-  claim can_replace(result, joint, chains, bushes)
+fn with_earliest_bushes(outlet: Outlet, chains: Chains, bushes: [Bush]) -> Outlet {
+  claim can_replace(result, outlet, chains, bushes)
 
-  var earliest = joint
-  for at in 0..joint.bushes.size {
+  var earliest = outlet
+  for at in 0..outlet.bushes.size {
     for bush in bushes {
       if bush.spigot != earliest.bushes[at].spigot { continue }
       rest = chains.get(bush.socket.diameter) else continue
-      other = Joint { socket: joint.socket, bushes: earliest.bushes[..at] + [bush] + rest }
-      if other.bushes.size == joint.bushes.size and other.mouth().face == joint.mouth().face {
-        proof swap_replaces(joint, earliest, other, at, bush, chains, bushes)
+      other = Outlet { socket: outlet.socket, bushes: earliest.bushes[..at] + [bush] + rest }
+      if other.bushes.size == outlet.bushes.size and other.mouth().face == outlet.mouth().face {
+        proof swap_replaces(outlet, earliest, other, at, bush, chains, bushes)
         earliest = other
         break
       }

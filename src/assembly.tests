@@ -35,14 +35,14 @@ test "a bush moves the mouth out, and sets how far the pipe enters" {
   chosen = choose(shop(), :elbow, [15, 28]) else panic("the shop has the parts")
 
   // The elbow's socket ends 16 from its center, the first bush's at 40, and the second's at 61.
-  expect chosen.joints.map(joint => joint.mouth())
+  expect chosen.outlets.map(outlet => outlet.mouth())
     == [Socket { diameter: 15, face: 72, depth: 11 }, Socket { diameter: 28, face: 35, depth: 19 }]
 }
 
 test "a short bush doesn't make the fitting any shorter" {
   chosen = choose(stock_of("E,elbow,22,28,16\nB,bush,22x15,12,10"), :elbow, [15, 22])
     else panic("the shop has the parts")
-  expect chosen.joints[0].mouth() == Socket { diameter: 15, face: 28, depth: 14 }
+  expect chosen.outlets[0].mouth() == Socket { diameter: 15, face: 28, depth: 14 }
 }
 
 test "a bush that sinks into another doesn't hide that one's length" {
@@ -99,11 +99,12 @@ fn every_chain(socket: Int, pipe: Int, bushes: [Bush]) -> List<List<Bush>> {
 }
 
 // Every way of giving each socket one of its chains.
-fn every_set_of_joints(sockets: [Socket], pipes: [Mm], bushes: [Bush]) -> List<List<Joint>> {
+fn every_set_of_outlets(sockets: [Socket], pipes: [Mm], bushes: [Bush]) -> List<List<Outlet>> {
   socket = sockets.first() else return [[]]
-  others = every_set_of_joints(sockets[1..], pipes[1..], bushes)
-  every_chain(socket.diameter, pipes[0], bushes)
-    .flat_map(chain => { others.map(rest => [Joint { socket, bushes: chain }] + rest) })
+  others = every_set_of_outlets(sockets[1..], pipes[1..], bushes)
+  every_chain(socket.diameter, pipes[0], bushes).flat_map(chain => {
+    others.map(rest => [Outlet { socket, bushes: chain }] + rest)
+  })
 }
 
 fn every_assembly(stock: Catalog, shape: Shape, pipes: [Mm]) -> List<Assembly> {
@@ -111,8 +112,8 @@ fn every_assembly(stock: Catalog, shape: Shape, pipes: [Mm]) -> List<Assembly> {
   for fitting in stock.fittings.filter(candidate => candidate.shape == shape) {
     turned = [fitting.sockets[1], fitting.sockets[0]] + fitting.sockets[2..]
     for sockets in [fitting.sockets, turned] {
-      for joints in every_set_of_joints(sockets, pipes, stock.bushes) {
-        found.push(Assembly { fitting, joints })
+      for outlets in every_set_of_outlets(sockets, pipes, stock.bushes) {
+        found.push(Assembly { fitting, outlets })
       }
     }
   }
@@ -123,9 +124,9 @@ fn every_assembly(stock: Catalog, shape: Shape, pipes: [Mm]) -> List<Assembly> {
 // The number of bushes, and how far the parts reach from the center, over all of the outlets.
 fn size_of(built: Assembly) -> (Int, Int) {
   var count = 0, reach = 0
-  for joint in built.joints {
-    sockets = [joint.socket] + joint.bushes.map(bush => bush.socket)
-    count += joint.bushes.size
+  for outlet in built.outlets {
+    sockets = [outlet.socket] + outlet.bushes.map(bush => bush.socket)
+    count += outlet.bushes.size
     reach += samples.measured(sockets.map(own => Cup { depth: own.depth, face: own.face })).1
   }
 

@@ -58,7 +58,7 @@ fn fitting(junction: Junction, seen: View) -> List<Html> {
     var mouth = center.plus(heading.times(socket_length))
     marks.push(svg.line("socket", Segment { from: center, to: mouth }))
     marks.push(svg.line("rim", plane.around(mouth, across)))
-    for _ in junction.assembly.joints[i].bushes {
+    for _ in junction.assembly.outlets[i].bushes {
       next = mouth.plus(heading.times(bush_length))
       marks.push(svg.line("bush", Segment { from: mouth.plus(heading), to: next }))
       mouth = next
@@ -90,11 +90,11 @@ pub fn open_ends(fitted: Plan, seen: View) -> List<OpenEnd> {
   for junction in fitted.junctions {
     for i, arm in junction.arms {
       if arm.role is not :spare { continue }
-      joint = junction.assembly.joints[i]
+      outlet = junction.assembly.outlets[i]
       heading = seen.corner.heading(arm.direction)
-      distance = socket_length + bush_length * F64(joint.bushes.size) + 7.0
+      distance = socket_length + bush_length * F64(outlet.bushes.size) + 7.0
       at = seen.nodes[junction.node].plus(heading.times(distance))
-      ends.push(OpenEnd { at, heading, diameter: joint.mouth().diameter })
+      ends.push(OpenEnd { at, heading, diameter: outlet.mouth().diameter })
     }
   }
 

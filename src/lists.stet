@@ -43,7 +43,7 @@ spec fn shows_end(cells: [Text], at: Size, end: Meeting?) -> Bool {
   at + 3 <= cells.size and match end {
     none => cells[at] == "open" and cells[at + 1] == "-" and cells[at + 2] == "0"
     some(meeting) => {
-      mouth = meeting.joint.mouth()
+      mouth = meeting.outlet.mouth()
       cells[at + 1] == "{mouth.depth}" and cells[at + 2] == "{mouth.face - mouth.depth}"
     }
   }
@@ -134,8 +134,8 @@ fn end_cells(end: Meeting?, fitted: Plan) -> List<Text> {
 
   meeting = end else return ["open", "-", "0"]
   junction = fitted.junctions[meeting.junction]
-  codes = [junction.assembly.fitting.part.code] + meeting.joint.bushes.map(bush => bush.part.code)
-  mouth = meeting.joint.mouth()
+  codes = [junction.assembly.fitting.part.code] + meeting.outlet.bushes.map(bush => bush.part.code)
+  mouth = meeting.outlet.mouth()
   ["{junction.name}: {codes.join(" + ")}", "{mouth.depth}", "{mouth.allowance()}"]
 }
 

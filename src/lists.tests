@@ -74,8 +74,8 @@ test "the picking list has every junction's parts, even in a spare outlet" (seed
     chosen =
       assembly.choose(samples.shop(), junction.shape, junction.pipes) else panic("it's in stock")
     wanted.increment(chosen.fitting.part.code)
-    for joint in chosen.joints {
-      for bush in joint.bushes { wanted.increment(bush.part.code) }
+    for outlet in chosen.outlets {
+      for bush in outlet.bushes { wanted.increment(bush.part.code) }
     }
   }
 

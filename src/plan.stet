@@ -1,5 +1,5 @@
 // Fits a whole job: the parts at each junction, and the pieces of pipe for each run.
-import ./assembly { Assembly, Joint }
+import ./assembly { Assembly, Outlet }
 import ./catalog { Catalog }
 import ./cutting { Cut, End, Mm, Span, Trim }
 import ./job { Job, JobError, Run, Spot }
@@ -9,11 +9,11 @@ import ./splitting { Ends }
 
 part proofs/plan
 
-// `assembly` has a joint for each of the arms.
+// `assembly` has an outlet for each of the arms.
 pub data Junction { name: Text, node: Size, arms: List<Arm>, assembly: Assembly }
 
 // The fitting that a pipe end meets. `junction` is an index in the plan.
-pub data Meeting { junction: Size, joint: Joint }
+pub data Meeting { junction: Size, outlet: Outlet }
 
 // What's cut in one go. `stated` is its part of the run, from center to center.
 pub data Piece { stated: Mm, start: Meeting?, finish: Meeting?, cut: Cut }
@@ -57,7 +57,7 @@ pub fn Plan.runs(self) -> List<Run> {
 }
 
 spec fn is_open_or_fits(end: Meeting?, run: Run) -> Bool {
-  if end is some(meeting) { assembly.takes(meeting.joint, run.diameter) } else { true }
+  if end is some(meeting) { assembly.takes(meeting.outlet, run.diameter) } else { true }
 }
 
 spec fn is_right_piece(piece: Piece, run: Run) -> Bool {
@@ -74,10 +74,10 @@ fn end_at(end: Meeting?) -> End {
   // Pipe's claim calls this too, so it has to be right by itself.
   claim (result is :open) == (end is none)
   claim if end is some(meeting) {
-    result is :fitted(socket) and socket == meeting.joint.mouth()
+    result is :fitted(socket) and socket == meeting.outlet.mouth()
   }
 
-  if end is some(meeting) { :fitted(meeting.joint.mouth()) } else { :open }
+  if end is some(meeting) { :fitted(meeting.outlet.mouth()) } else { :open }
 }
 
 fn Piece.new(stated: Mm, take start: Meeting?, take finish: Meeting?) -> Piece {
@@ -132,29 +132,29 @@ fn Pipe.split(edit self, longest: Mm, trim: Trim, coupling: Assembly, first_join
     }
   }
 
-  (near, far) = (coupling.joints[0], coupling.joints[1])
+  (near, far) = (coupling.outlets[0], coupling.outlets[1])
   lengths = splitting.split(@run.length, @ends_with(coupling, trim), longest)
   last = lengths.size - 1
   @pieces = List.filled_by(
     lengths.size,
     k => Piece(
       lengths[k],
-      if k == 0 { @start } else { Meeting { junction: first_joint + k - 1, joint: far } },
-      if k == last { @finish } else { Meeting { junction: first_joint + k, joint: near } },
+      if k == 0 { @start } else { Meeting { junction: first_joint + k - 1, outlet: far } },
+      if k == last { @finish } else { Meeting { junction: first_joint + k, outlet: near } },
     ),
   )
 }
 
 fn Pipe.ends_with(self, coupling: Assembly, trim: Trim) -> Ends {
-  require coupling.joints.size == 2
+  require coupling.outlets.size == 2
 
   // The claim about splitting calls this too, so it has to be right by itself.
   claim result.trim == trim and result.start == end_at(@start) and result.finish == end_at(@finish)
 
   Ends {
     start: end_at(@start),
-    near: coupling.joints[0].mouth(),
-    far: coupling.joints[1].mouth(),
+    near: coupling.outlets[0].mouth(),
+    far: coupling.outlets[1].mouth(),
     finish: end_at(@finish),
     trim,
   }
@@ -203,11 +203,11 @@ spec fn ends_at(node: Int, runs: [Run]) -> Int {
 spec fn enters(end: Meeting?, node: Int, arm: Arm, junctions: [Junction]) -> Bool {
   meeting = end else return false
   met = junctions.get(meeting.junction) else return false
-  met.node == node and has_outlet(met, arm, meeting.joint)
+  met.node == node and has_outlet(met, arm, meeting.outlet)
 }
 
-spec fn has_outlet(met: Junction, arm: Arm, joint: Joint) -> Bool {
-  any i in 0..met.arms.size { met.arms[i] == arm and met.assembly.joints.get(i) == joint }
+spec fn has_outlet(met: Junction, arm: Arm, outlet: Outlet) -> Bool {
+  any i in 0..met.arms.size { met.arms[i] == arm and met.assembly.outlets.get(i) == outlet }
 }
 
 // An end is open if it's alone at its node, and otherwise enters the junction there.
@@ -266,7 +266,7 @@ spec fn outgrows(pipe: Pipe, longest: Int, trim: Int) -> Bool {
 }
 
 spec fn is_split_by(pipe: Pipe, coupling: Assembly, longest: Int, trim: Trim) -> Bool {
-  coupling.joints.size == 2
+  coupling.outlets.size == 2
     and splitting.is_right_split(
       pipe.pieces.map(piece => piece.stated),
       pipe.run.length,
@@ -278,7 +278,7 @@ spec fn is_split_by(pipe: Pipe, coupling: Assembly, longest: Int, trim: Trim) ->
 // The pieces go into the two sides of the junction at this index, which has these parts.
 spec fn meet_in(before: Piece, after: Piece, junction: Int, coupling: Assembly) -> Bool {
   (some(near), some(far)) = (before.finish, after.start) else return false
-  near.junction == far.junction == junction and coupling.joints == [near.joint, far.joint]
+  near.junction == far.junction == junction and coupling.outlets == [near.outlet, far.outlet]
 }
 
 // A run that's too long has a coupling of its own between each two pieces. Any other is one piece.
@@ -499,7 +499,8 @@ fn too_long(index: Size, pipe: Pipe, longest: Mm, problem: Str) -> JobError {
   }
 }
 
-// Puts each pipe end that's at this junction into its joint. `index` is the junction's in the plan.
+// Puts each pipe end that's at this junction into its outlet. `index` is the junction's in the
+// plan.
 fn connect(
   fitted: Junction,
   index: Size,
@@ -513,7 +514,7 @@ fn connect(
   claim are_connected(fitted.arms, fitted, index, runs, old starts, old finishes, starts, finishes)
 
   for i, arm in fitted.arms {
-    meeting = Meeting { junction: index, joint: fitted.assembly.joints[i] }
+    meeting = Meeting { junction: index, outlet: fitted.assembly.outlets[i] }
     match arm.role {
       :arrives => finishes[arm.run] = meeting
       :leaves => starts[arm.run] = meeting
@@ -559,8 +560,8 @@ fn arms_by_node(runs: [Run]) -> List<List<Arm>> {
 }
 
 spec fn takes_its_pipes(fitted: Junction, runs: [Run]) -> Bool {
-  fitted.assembly.joints.size == fitted.arms.size and every i, arm in fitted.arms {
-    arm.run < runs.size and assembly.takes(fitted.assembly.joints[i], runs[arm.run].diameter)
+  fitted.assembly.outlets.size == fitted.arms.size and every i, arm in fitted.arms {
+    arm.run < runs.size and assembly.takes(fitted.assembly.outlets[i], runs[arm.run].diameter)
   }
 }
 

@@ -68,13 +68,13 @@ test "a junction that can't be made is refused" {
 
 expect [0, 25, 26, 701, 702].map(index => junction_name(index)) == ["A", "Z", "AA", "ZZ", "AAA"]
 
-// The joint that the junction at this node has in this direction.
+// The outlet that the junction at this node has in this direction.
 fn meeting_at(fitted: Plan, node: Int, direction: space.Direction) -> Meeting? {
   index = try fitted.junctions.find_where(candidate => candidate.node == node)
   found = fitted.junctions[index]
   arm = found.arms.find_where(candidate => candidate.direction == direction)
     else panic("the fitting has no outlet that way")
-  Meeting { junction: index, joint: found.assembly.joints[arm] }
+  Meeting { junction: index, outlet: found.assembly.outlets[arm] }
 }
 
 test "an end is open just where no other run meets it" (first: Leg, steps: List<Step>) {
@@ -108,7 +108,7 @@ test "every junction among nested branches gets a fitting of its shape and sizes
   made = work.planned().junctions.map(found => samples.Wanted {
     node: found.node,
     shape: found.assembly.fitting.shape,
-    pipes: found.assembly.joints.map(joint => joint.mouth().diameter),
+    pipes: found.assembly.outlets.map(outlet => outlet.mouth().diameter),
   })
 
   expect made == work.wanted.sorted_by(wanted => wanted.node)
@@ -177,7 +177,7 @@ test "a split run is fitted just as its pieces would be, if they were said one b
       expect before.junction == after.junction
       joint = fitted.junctions[before.junction]
       expect joint.assembly == in_line.junctions[0].assembly
-      expect [before.joint, after.joint] == joint.assembly.joints
+      expect [before.outlet, after.outlet] == joint.assembly.outlets
       expect fitted.joints[joint.node - fitted.pipes.size - 1]
         == Spot { run: i, from_start: pipe.pieces[..k].sum(piece => Int(piece.stated)) }
     }

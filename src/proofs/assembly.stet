@@ -41,14 +41,14 @@ proof fn no_chain_is_better(chains: Chains, bushes: [Bush], pipe: Mm, socket: Mm
   }
 }
 
-// The joints are the fitting's sockets, with the fitting this way around.
+// The outlets are the fitting's sockets, with the fitting this way around.
 spec fn is_set(built: Assembly, is_turned: Bool) -> Bool {
-  joints = built.joints
+  outlets = built.outlets
   sockets = built.fitting.sockets
-  joints.size == sockets.size
-    and joints[0].socket == sockets[if is_turned { 1 } else { 0 }]
-    and joints[1].socket == sockets[if is_turned { 0 } else { 1 }]
-    and (joints.size == 2 or joints[2].socket == sockets[2])
+  outlets.size == sockets.size
+    and outlets[0].socket == sockets[if is_turned { 1 } else { 0 }]
+    and outlets[1].socket == sockets[if is_turned { 0 } else { 1 }]
+    and (outlets.size == 2 or outlets[2].socket == sockets[2])
 }
 
 spec fn is_from(built: Assembly, fittings: [Fitting], shape: Shape) -> Bool {
@@ -57,16 +57,16 @@ spec fn is_from(built: Assembly, fittings: [Fitting], shape: Shape) -> Bool {
     and (is_set(built, false) or is_set(built, true))
 }
 
-// Each joint has the known chain for its socket.
+// Each outlet has the known chain for its socket.
 spec fn has_chains(built: Assembly, chains: [Chains]) -> Bool {
-  built.joints.size == chains.size
-    and every i, joint in built.joints { chains[i].get(joint.socket.diameter) == joint.bushes }
+  built.outlets.size == chains.size
+    and every i, outlet in built.outlets { chains[i].get(outlet.socket.diameter) == outlet.bushes }
 }
 
-// Each joint's socket has a known chain, which is no longer than the joint's.
+// Each outlet's socket has a known chain, which is no longer than the outlet's.
 spec fn is_matched(built: Assembly, chains: [Chains]) -> Bool {
-  built.joints.size == chains.size and every i, joint in built.joints {
-    chains[i].get(joint.socket.diameter) is some(known) and is_no_longer(known, joint.bushes)
+  built.outlets.size == chains.size and every i, outlet in built.outlets {
+    chains[i].get(outlet.socket.diameter) is some(known) and is_no_longer(known, outlet.bushes)
   }
 }
 
@@ -95,32 +95,32 @@ proof fn any_is_a_rival(
   require suits(other, shape, pipes) and is_stocked(other, stock)
   claim is_rival(other, stock.fittings, shape, chains)
 
-  prove every i, joint in other.joints {
-    chains[i].get(joint.socket.diameter) is some(known) and is_no_longer(known, joint.bushes)
+  prove every i, outlet in other.outlets {
+    chains[i].get(outlet.socket.diameter) is some(known) and is_no_longer(known, outlet.bushes)
   } by {
-    no_chain_is_better(chains[i], stock.bushes, pipes[i], joint.socket.diameter, joint.bushes)
+    no_chain_is_better(chains[i], stock.bushes, pipes[i], outlet.socket.diameter, outlet.bushes)
   }
 }
 
-proof fn joint_by_joint(built: Assembly, other: Assembly, chains: [Chains]) {
+proof fn outlet_by_outlet(built: Assembly, other: Assembly, chains: [Chains]) {
   require built.fitting == other.fitting and has_chains(built, chains) and is_matched(other, chains)
   require (is_set(built, false) and is_set(other, false))
     or (is_set(built, true) and is_set(other, true))
   claim beats(built, other)
 
-  sums_follow(built.joints, other.joints)
+  sums_follow(built.outlets, other.outlets)
 }
 
-proof fn sums_follow(a: [Joint], b: [Joint]) {
+proof fn sums_follow(a: [Outlet], b: [Outlet]) {
   require a.size == b.size
-  require every i, joint in a {
-    joint.bushes.size < b[i].bushes.size
-      or (joint.bushes.size == b[i].bushes.size and reach(joint) <= reach(b[i]))
+  require every i, outlet in a {
+    outlet.bushes.size < b[i].bushes.size
+      or (outlet.bushes.size == b[i].bushes.size and reach(outlet) <= reach(b[i]))
   }
 
-  claim a.sum(joint => joint.bushes.size) <= b.sum(joint => joint.bushes.size)
-  claim a.sum(joint => joint.bushes.size) < b.sum(joint => joint.bushes.size)
-    or a.sum(joint => reach(joint)) <= b.sum(joint => reach(joint))
+  claim a.sum(outlet => outlet.bushes.size) <= b.sum(outlet => outlet.bushes.size)
+  claim a.sum(outlet => outlet.bushes.size) < b.sum(outlet => outlet.bushes.size)
+    or a.sum(outlet => reach(outlet)) <= b.sum(outlet => reach(outlet))
 
   if a.size > 0 { sums_follow(a[..a.size - 1], b[..b.size - 1]) }
 }
@@ -131,35 +131,35 @@ proof fn made_suits(built: Assembly, stock: Catalog, shape: Shape, pipes: [Mm], 
   claim suits(built, shape, pipes) and is_stocked(built, stock)
 }
 
-// The new joint is the same size as the old, and takes the same pipe.
-spec fn can_replace(new: Joint, joint: Joint, chains: Chains, bushes: [Bush]) -> Bool {
-  new.socket == joint.socket
-    and new.bushes.size == joint.bushes.size
-    and reach(new) == reach(joint)
+// The new outlet is the same size as the old, and takes the same pipe.
+spec fn can_replace(new: Outlet, outlet: Outlet, chains: Chains, bushes: [Bush]) -> Bool {
+  new.socket == outlet.socket
+    and new.bushes.size == outlet.bushes.size
+    and reach(new) == reach(outlet)
     and every pipe: Mm {
-      if lead_to(chains, bushes, pipe) and takes(joint, pipe) and is_in(joint.bushes, bushes) {
+      if lead_to(chains, bushes, pipe) and takes(outlet, pipe) and is_in(outlet.bushes, bushes) {
         takes(new, pipe) and is_in(new.bushes, bushes)
       }
     }
 }
 
 proof fn swap_replaces(
-  joint: Joint,
-  before: Joint,
-  after: Joint,
+  outlet: Outlet,
+  before: Outlet,
+  after: Outlet,
   at: Int,
   bush: Bush,
   chains: Chains,
   bushes: [Bush],
 ) {
-  require can_replace(before, joint, chains, bushes) and 0 <= at < before.bushes.size
+  require can_replace(before, outlet, chains, bushes) and 0 <= at < before.bushes.size
   require bushes.has(bush) and bush.spigot == before.bushes[at].spigot
   require chains.get(bush.socket.diameter) is some(rest)
     and after.bushes == before.bushes[..at] + [bush] + rest
-  require after.socket == joint.socket
-    and after.bushes.size == joint.bushes.size
-    and reach(after) == reach(joint)
-  claim can_replace(after, joint, chains, bushes)
+  require after.socket == outlet.socket
+    and after.bushes.size == outlet.bushes.size
+    and reach(after) == reach(outlet)
+  claim can_replace(after, outlet, chains, bushes)
 }
 
 proof fn replacing_keeps(
@@ -172,17 +172,17 @@ proof fn replacing_keeps(
 ) {
   require are_shortest(chains, stock.bushes, pipes)
   require suits(built, shape, pipes) and is_stocked(built, stock)
-  require new.fitting == built.fitting and new.joints.size == pipes.size
+  require new.fitting == built.fitting and new.outlets.size == pipes.size
   require every i in 0..pipes.size {
-    can_replace(new.joints[i], built.joints[i], chains[i], stock.bushes)
+    can_replace(new.outlets[i], built.outlets[i], chains[i], stock.bushes)
   }
 
   claim suits(new, shape, pipes) and is_stocked(new, stock)
   claim beats(new, built)
 
-  prove every i, joint in new.joints {
-    takes(joint, pipes[i]) and is_in(joint.bushes, stock.bushes)
+  prove every i, outlet in new.outlets {
+    takes(outlet, pipes[i]) and is_in(outlet.bushes, stock.bushes)
   }
 
-  sums_follow(new.joints, built.joints)
+  sums_follow(new.outlets, built.outlets)
 }

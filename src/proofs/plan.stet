@@ -62,7 +62,7 @@ spec fn is_connected(
   after: Meeting?,
 ) -> Bool {
   if not done.has(arm) { return after == before }
-  after is some(meeting) and meeting.junction == index and has_outlet(fitted, arm, meeting.joint)
+  after is some(meeting) and meeting.junction == index and has_outlet(fitted, arm, meeting.outlet)
 }
 
 proof fn one_more_is_joined(
