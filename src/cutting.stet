@@ -38,8 +38,8 @@ pub fn End.reach(self) -> Int {
 }
 
 // How much longer a piece is sawn for this end.
-pub fn End.extra(self, trim: Trim) -> Int {
-  if self is :open { trim } else { 0 }
+pub fn End.trim(self, per_open_end: Trim) -> Int {
+  if self is :open { per_open_end } else { 0 }
 }
 
 pub type Cut = length(Mm) | too_short(needs: Int)

@@ -126,7 +126,7 @@ fn cut_cell(cut: Cut) -> Text {
 
 fn trim_cells(piece: Piece, trim: Trim) -> List<Text> {
   sawn = piece.sawn(trim) else return ["-", "-"]
-  ["{piece.extra(trim)}", "{sawn}"]
+  ["{piece.trim(trim)}", "{sawn}"]
 }
 
 fn end_cells(end: Meeting?, fitted: Plan) -> List<Text> {

@@ -85,15 +85,15 @@ fn Piece.new(stated: Mm, take start: Meeting?, take finish: Meeting?) -> Piece {
   Piece { stated, start, finish, cut }
 }
 
-// The piece's extra, for both of its ends together.
-pub fn Piece.extra(self, trim: Trim) -> Int {
-  (if @start is none { trim } else { 0 }) + (if @finish is none { trim } else { 0 })
+// How much longer the piece is sawn, for both of its ends together.
+pub fn Piece.trim(self, per_open_end: Trim) -> Int {
+  end_at(@start).trim(per_open_end) + end_at(@finish).trim(per_open_end)
 }
 
 // There's none if the piece is too short to be cut.
 pub fn Piece.sawn(self, trim: Trim) -> Span? {
   :length(cut) = @cut else return none
-  cut + @extra(trim)
+  cut + @trim(trim)
 }
 
 // These two measure a piece for the claims.
@@ -456,7 +456,7 @@ fn split_long_runs(
 
     longest = stock.longest(run.diameter)?.length else continue
     :length(cut) = pipes[i].cut else continue
-    if cut + pipes[i].pieces[0].extra(trim) <= longest { continue }
+    if cut + pipes[i].pieces[0].trim(trim) <= longest { continue }
 
     coupling = assembly.choose(stock, :straight, [run.diameter, run.diameter]) else {
       problem = "the table has no coupling for {run.diameter} mm, even with bushes"

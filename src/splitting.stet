@@ -80,12 +80,12 @@ pub spec fn is_right_split(pieces: [Mm], run: Int, ends: Ends, longest: Int) -> 
 // that can be sawn in one piece.
 pub fn split(run: Mm, ends: Ends, longest: Mm) -> List<Mm> {
   require run - ends.start.allowance() - ends.finish.allowance()
-    > longest - ends.start.extra(ends.trim) - ends.finish.extra(ends.trim)
+    > longest - ends.start.trim(ends.trim) - ends.finish.trim(ends.trim)
   claim if succeeds { is_right_split(result, run, ends, longest) }
   claim if fails :too_many_pieces { reach_of(26, ends, longest) < run }
 
   last_allowances = ends.far.allowance() + ends.finish.allowance()
-  most_last = longest - ends.finish.extra(ends.trim) + last_allowances
+  most_last = longest - ends.finish.trim(ends.trim) + last_allowances
   least_last = max(least_last_cut + last_allowances, ends.far.face + ends.finish.reach())
   if least_last > most_last { fail Obstacle.overlap }
 
@@ -94,7 +94,7 @@ pub fn split(run: Mm, ends: Ends, longest: Mm) -> List<Mm> {
     if pieces.size + 1 == most_pieces { fail Obstacle.too_many_pieces }
 
     // This is a whole length, unless that would leave too little for the last piece.
-    whole = from.allowance() + longest - from.extra(ends.trim) + ends.near.allowance()
+    whole = from.allowance() + longest - from.trim(ends.trim) + ends.near.allowance()
     piece = min(whole, rest - least_last)
     if piece < from.reach() + ends.near.face { fail Obstacle.overlap }
     pieces.push(piece)
