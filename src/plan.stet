@@ -1,4 +1,5 @@
-// Fits a whole job: the parts at each junction, and the pieces of pipe for each run.
+// Fits a whole job: the parts at each junction, and the pieces of pipe for each run. This file has
+// the plan and its claims, and `make` takes one step from each of the files in src/plan.
 import ./assembly { Assembly, Outlet }
 import ./catalog { Catalog }
 import ./cutting { Cut, End, Mm, Span, Trim }
@@ -168,31 +169,8 @@ pub fn make(work: Job, stock: Catalog, saw: Saw = 0, trim: Trim = 0) -> Plan {
   }
 
   runs = work.runs
-  var junctions = List<Junction>()
-  var starts: List<Meeting?> = List.filled(runs.size, none)
-  var finishes: List<Meeting?> = List.filled(runs.size, none)
-  for node, arms in arms_by_node(runs) {
-    invariant all_fit(starts, runs) and all_fit(finishes, runs)
-
-    if arms.size < 2 { continue }
-    fitted = fit(junction_name(junctions.size), node, arms, runs, stock)
-    spec before = (starts, finishes)
-    connect(fitted, junctions.size, runs, edit starts, edit finishes)
-    proof one_more_is_joined(fitted, before.0, before.1, starts, finishes, runs, junctions)
-    junctions.push(fitted)
-  }
-
-  var pipes = List<Pipe>()
-  for i, run in runs { pipes.push(Pipe(run, starts[i], finishes[i])) }
+  var (junctions, pipes) = fit_junctions(runs, stock)
   spec own = junctions
-  prove has_right_ends(pipes, runs, own)
-  prove are_in_order(own)
-  prove every fitted in own {
-    fitted.node <= runs.size
-      and is_right_fitting(fitted, runs)
-      and has_best_parts(fitted, runs, stock)
-  }
-
   spec whole = pipes
   joints = split_long_runs(runs, edit pipes, edit junctions, stock, trim)
   proof splitting_keeps_ends(whole, pipes, own, junctions, runs, stock)

@@ -79,6 +79,46 @@ spec fn has_best_parts(fitted: Junction, runs: [Run], stock: Catalog) -> Bool {
   }
 }
 
+// Returns the junctions, and a pipe in one piece for each run.
+fn fit_junctions(runs: [Run], stock: Catalog) -> (List<Junction>, List<Pipe>) {
+  proved require every i, run in runs { min(i, 1) <= run.from <= i }
+  claim if succeeds {
+    result.1.size == runs.size
+      and every i, pipe in result.1 { pipe.run == runs[i] and pipe.pieces.size == 1 }
+  }
+
+  claim if succeeds {
+    has_right_ends(result.1, runs, result.0) and are_in_order(result.0)
+  }
+
+  claim if succeeds {
+    every fitted in result.0 {
+      fitted.node <= runs.size
+        and is_right_fitting(fitted, runs)
+        and has_best_parts(fitted, runs, stock)
+        and assembly.is_stocked(fitted.assembly, stock)
+    }
+  }
+
+  var junctions = List<Junction>()
+  var starts: List<Meeting?> = List.filled(runs.size, none)
+  var finishes: List<Meeting?> = List.filled(runs.size, none)
+  for node, arms in arms_by_node(runs) {
+    invariant all_fit(starts, runs) and all_fit(finishes, runs)
+
+    if arms.size < 2 { continue }
+    fitted = fit(junction_name(junctions.size), node, arms, runs, stock)
+    spec before = (starts, finishes)
+    connect(fitted, junctions.size, runs, edit starts, edit finishes)
+    proof one_more_is_joined(fitted, before.0, before.1, starts, finishes, runs, junctions)
+    junctions.push(fitted)
+  }
+
+  var pipes = List<Pipe>()
+  for i, run in runs { pipes.push(Pipe(run, starts[i], finishes[i])) }
+  (junctions, pipes)
+}
+
 // Puts each pipe end that's at this junction into its outlet. `index` is the junction's in the
 // plan.
 fn connect(

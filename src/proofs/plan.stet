@@ -1,5 +1,5 @@
-// Why every pipe end is joined to the junction at its node, as `make` goes from node to node,
-// and stays so when the long runs are split.
+// Why every pipe end is joined to the junction at its node, as `fit_junctions` goes from node to
+// node, and stays so when the long runs are split.
 part of plan
 
 // Every arm belongs at this node, and no pipe end that's there is missing.
