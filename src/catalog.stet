@@ -44,17 +44,19 @@ pub fn Catalog.longest(self, diameter: Mm) -> StockLength? {
 
 pub data TableError { line: Int, message: Text }
 
-table Kind | shape: Shape? {
-  elbow    | :elbow
-  tee      | :tee
-  coupling | :straight
-  reducer  | :straight
-  bush     | none
-  pipe     | none
-}
+type Kind = elbow | tee | coupling | reducer | bush | pipe
 
-// A row as it's written.
-data Row { line: Int, code: Text, size: Text, face: Text, depth: Text, length: Text }
+// A row as it's written, but for its kind, which is in lower case.
+data Row {
+  line: Int,
+  code: Text,
+  kind: Text,
+  size: Text,
+  face: Text,
+  depth: Text,
+  length: Text,
+  description: Text,
+}
 
 const required_columns: List<Text> = ["code", "kind", "size", "face", "depth"]
 
@@ -81,34 +83,33 @@ fn read_rows(text: Str) -> Catalog {
     row = Row {
       line: reader.line,
       code: cell(reader.row, names, "code"),
+      kind: cell(reader.row, names, "kind").lower_ascii(),
       size: cell(reader.row, names, "size"),
       face: cell(reader.row, names, "face"),
       depth: cell(reader.row, names, "depth"),
       length: cell(reader.row, names, "length"),
+      description: cell(reader.row, names, "description"),
     }
 
     if row.code.is_empty() { fail row.error("the code is blank") }
     if codes.has(row.code) { fail row.error("the code {row.code} is used twice") }
     codes.add(row.code)
 
-    kind = Kind.from_name(cell(reader.row, names, "kind").lower_ascii())
+    kind = Kind.from_name(row.kind)
       else fail row.error("the kind must be elbow, tee, coupling, reducer, bush or pipe")
-    var description = cell(reader.row, names, "description")
-    if kind is :pipe {
-      // Only pipe uses this column, so a table without any may repeat it.
-      if names.count(name => name == "length") > 1 {
-        fail row.error("two columns are called length")
+    match kind {
+      :elbow => catalog.fittings.push(row.fitting(:elbow))
+      :tee => catalog.fittings.push(row.fitting(:tee))
+      :coupling | :reducer => catalog.fittings.push(row.fitting(:straight))
+      :bush => catalog.bushes.push(row.bush())
+      :pipe => {
+        // Only pipe uses this column, so a table without any may repeat it.
+        if names.count(name => name == "length") > 1 {
+          fail row.error("two columns are called length")
+        }
+
+        catalog.lengths.push(row.stock_length())
       }
-
-      catalog.lengths.push(row.stock_length(description))
-      continue
-    }
-
-    if description.is_empty() { description = "{kind.name} {row.size}" }
-    part = Part { code: row.code, description }
-    match kind.shape {
-      some(shape) => catalog.fittings.push(row.fitting(part, shape))
-      none => catalog.bushes.push(row.bush(part))
     }
   }
 
@@ -148,35 +149,38 @@ fn cell(cells: [Text], names: [Text], column: Str) -> Text {
 
 fn Row.error(self, message: Str) -> TableError { TableError { line: @line, message } }
 
-fn Row.fitting(self, take part: Part, shape: Shape) -> Fitting {
+fn Row.part(self, default_description: Str) -> Part {
+  description: Text = if @description.is_empty() { default_description } else { @description }
+  Part { code: @code, description }
+}
+
+fn Row.fitting(self, shape: Shape) -> Fitting {
   diameters = @numbers("size", @size, shape.outlets)
   faces = @numbers("face", @face, shape.outlets)
   depths = @numbers("depth", @depth, shape.outlets)
   var sockets = List<Socket>()
   for i in 0..shape.outlets { sockets.push(@socket(diameters[i], faces[i], depths[i])) }
-  Fitting { part, shape, sockets }
+  Fitting { part: @part("{@kind} {@size}"), shape, sockets }
 }
 
-fn Row.bush(self, take part: Part) -> Bush {
+fn Row.bush(self) -> Bush {
   diameters = @numbers("size", @size, 2)
   if diameters[0] <= diameters[1] {
     fail @error("a bush's size is its spigot and then its smaller socket, as in 22x15")
   }
 
   socket = @socket(diameters[1], @numbers("face", @face, 1)[0], @numbers("depth", @depth, 1)[0])
-  Bush { part, spigot: diameters[0], socket }
+  Bush { part: @part("{@kind} {@size}"), spigot: diameters[0], socket }
 }
 
-fn Row.stock_length(self, written_description: Str) -> StockLength {
+fn Row.stock_length(self) -> StockLength {
   diameter = @numbers("size", @size, 1)[0]
   length = @numbers("length", @length, 1)[0]
   if length < least_stock_length {
     fail @error("a pipe's length must be at least {least_stock_length} mm, and not {length}")
   }
 
-  var description: Text = written_description
-  if description.is_empty() { description = "{diameter} mm pipe, {length} mm" }
-  StockLength { part: Part { code: @code, description }, diameter, length }
+  StockLength { part: @part("{diameter} mm pipe, {length} mm"), diameter, length }
 }
 
 fn Row.socket(self, diameter: Mm, face: Mm, depth: Mm) -> Socket {

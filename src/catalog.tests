@@ -161,6 +161,13 @@ fn socket_of(drawn: [Mm; 3]) -> Socket {
   Socket { diameter: drawn[0], face: max(drawn[1], drawn[2]), depth: min(drawn[1], drawn[2]) }
 }
 
+table shape_of(kind: Kind) -> Shape? {
+  :elbow                => :elbow
+  :tee                  => :tee
+  :coupling or :reducer => :straight
+  :bush or :pipe        => none
+}
+
 test "every part is read back as it was written, whatever the order of the columns" (
   drawn: List<(Kind, [[Mm; 3]; 3])>,
   seed: u64,
@@ -174,7 +181,7 @@ test "every part is read back as it was written, whatever the order of the colum
     if kind is :pipe {
       sizes.truncate(1)
       expected.lengths.push(StockLength { part, diameter: sizes[0], length })
-    } else if kind.shape is some(shape) {
+    } else if shape_of(kind) is some(shape) {
       sockets.truncate(shape.outlets)
       sizes.truncate(shape.outlets)
       expected.fittings.push(Fitting { part, shape, sockets })
