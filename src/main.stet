@@ -47,31 +47,49 @@ fn lose_output(cause: io.Error) -> Stop {
   Stop { exit: :output_lost, message: "can't write the output: {cause}" }
 }
 
-fn read_job(options: Options) -> Text {
-  if options.job is some(named) { return io.read_text(named.path()) }
-  read_standard_input(options.out).into_text() else fail refuse("the job isn't UTF-8 text")
+// Where the job is read from.
+type JobInput =
+  | named(Path)
+  | redirected(io.File)  // After `< job`, it has a file though the command line doesn't name it.
+  | stream
+
+// Standard input is only opened as a file if there's an --out to compare it with.
+fn open_job(options: Options) -> JobInput {
+  if options.job is some(named) { return :named(named.path()) }
+  if options.out is not none and io.open_stdin() is some(file) { return :redirected(file) }
+  :stream
 }
 
-// After `< job`, the job has a file though the command line doesn't name it.
-fn read_standard_input(out: cli.File?) -> List<u8> {
-  saved = out else return io.read_stdin()
-  if io.open_stdin() is some(file) {
-    check_output_is_not(file.stat(), saved)
-    return file.read_all()
+fn read_job(input: JobInput) -> Text {
+  bytes = match input {
+    :named(path) => return io.read_text(path)
+    :redirected(file) => file.read_all()
+    :stream => io.read_stdin()
   }
 
-  // A file that's partly read, or open for writing too, can only be found by this name.
-  if io.stat("/dev/stdin") is some(stat) and stat.kind is :file { check_output_is_not(stat, saved) }
-  io.read_stdin()
+  bytes.into_text() else fail refuse("the job isn't UTF-8 text")
 }
 
-fn check_output_is_no_input(options: Options) {
+fn check_output_is_no_named_input(options: Options) {
   out = options.out else return
   if options.job is some(named) and io.stat(named.path()) is some(stat) {
     check_output_is_not(stat, out)
   }
 
   if io.stat(options.fittings.path()) is some(stat) { check_output_is_not(stat, out) }
+}
+
+fn check_output_is_not_standard_input(options: Options, input: JobInput) {
+  out = options.out else return
+  match input {
+    :named(_) => {}
+    :redirected(file) => check_output_is_not(file.stat(), out)
+
+    // A file that's partly read, or open for writing too, can only be found by this name.
+    :stream => if io.stat("/dev/stdin") is some(stat) and stat.kind is :file {
+      check_output_is_not(stat, out)
+    }
+  }
 }
 
 fn check_output_is_not(input: system.Stat, out: cli.File) {
@@ -83,9 +101,13 @@ fn check_output_is_not(input: system.Stat, out: cli.File) {
 
 fn load(options: Options) -> Plan {
   {
-    check_output_is_no_input(options)
+    check_output_is_no_named_input(options)
     stock = catalog.read(io.read_text(options.fittings.path()))
-    plan.make(job.read(read_job(options)), stock, options.saw, options.trim)
+
+    // Standard input isn't touched until the table is read, so a fault in that is reported first.
+    input = open_job(options)
+    check_output_is_not_standard_input(options, input)
+    plan.make(job.read(read_job(input)), stock, options.saw, options.trim)
   } catch failure {
     fail match failure {
       Stop(stop) => stop
