@@ -13,6 +13,21 @@ fn refused(text: Str) -> Text {
   "accepted"
 }
 
+// With no reducer, a joint in 15 mm pipe is bushed down on both sides.
+fn from_lengths(text: Str, trim: Trim = 0) -> Plan {
+  make(job.read(text), catalog.read(samples.small_table_without(["R22-15"])), trim: trim)
+}
+
+// The cutting plan's pieces, in the order of their names.
+fn sawn_with(trim: Trim, text: Str) -> List<Int> {
+  from_lengths(text, trim).cutting_plan.lengths
+    .flat_map(pulled => pulled.pieces)
+    .sorted_by(piece => piece.name[..])
+    .map(piece => Int(piece.sawn))
+}
+
+// --- Junctions
+
 test "the spec's job gets an elbow and a reducing tee with a spare outlet" {
   fitted = planned("22 mm pipe, two meters north, up one, then a branch to the left 600 mm in 15")
   expect parts(fitted) == ["E22", "T22-22-15"]
@@ -114,15 +129,16 @@ test "every junction among nested branches gets a fitting of its shape and sizes
   expect made == work.wanted.sorted_by(wanted => wanted.node)
 }
 
-// With no reducer, a joint in 15 mm pipe is bushed down on both sides.
-fn from_lengths(text: Str, trim: Trim = 0) -> Plan {
-  make(job.read(text), catalog.read(samples.small_table_without(["R22-15"])), trim: trim)
-}
+// --- Long runs
 
-test "a run is split just when its cut length is more than the longest stock" {
+test "a run is split just when its cut length and its trim are more than the longest stock" {
   fitted = from_lengths("22 mm pipe, north 3012 mm, east 3025 mm, up 10 mm, east 2500 mm")
   expect fitted.pipes.map(pipe => pipe.pieces.map(piece => piece.cut))
     == [[:length(3000)], [:length(2899), :length(100)], [:too_short(56)], [:length(2488)]]
+
+  trimmed = from_lengths("22 mm pipe, north 3000 mm, east 3001 mm", trim: 12)
+  expect trimmed.pipes.map(pipe => pipe.pieces.map(piece => piece.cut))
+    == [[:length(2988)], [:length(2887), :length(100)]]
 }
 
 test "joints are lettered after the job's own junctions, by run and then from its start" {
@@ -137,30 +153,6 @@ test "a lopsided coupling is set as it would be between two runs" {
   pieces = make(job.read("up 7 m in 22"), stock).pipes[0].pieces
   runs = make(job.read("up 3020 mm in 22, up 3030 mm, up 950 mm"), stock).pipes
   expect pieces == runs.flat_map(pipe => pipe.pieces)
-}
-
-test "a run that can't be split is refused, with its line and its number" {
-  (coupling, length, problem) = each(
-    ("", "4 m", "the table has no coupling for 22 mm, even with bushes"),
-    ("C,reducer,22x15,17,16,", "4 m", "the table has no coupling for 22 mm, even with bushes"),
-    ("C,coupling,22,17,16,", "78063 mm", "it would take more than 26 pieces"),
-    ("C,coupling,22,1600,1600,", "7 m", "a piece would be too short for its fittings"),
-  )
-
-  stock = catalog.read(
-    "code,kind,size,face,depth,length\nE,elbow,22,28,16,\nP,pipe,22,,,3000\n{coupling}"
-  )
-
-  expect make(job.read("22 mm pipe\nup 1 m\nnorth {length}\n# end"), stock) fails JobError {
-    line: 3,
-    message: "run 2 is too long for one 3000 mm length, and {problem}",
-  }
-}
-
-test "the last of 26 pieces is z" {
-  [pipe] = from_lengths("up 78050 mm in 22").pipes else panic("there's one run")
-  expect [0, 1, 25].map(piece => pipe.piece_name(0, piece)) == ["1a", "1b", "1z"]
-  expect pipe.pieces.size == 26
 }
 
 test "a split run is fitted just as its pieces would be, if they were said one by one" (seed: u64) {
@@ -186,13 +178,47 @@ test "a split run is fitted just as its pieces would be, if they were said one b
   expect fitted.joints.size == fitted.pipes.sum(pipe => pipe.pieces.size - 1)
 }
 
-// The cutting plan's pieces, in the order of their names.
-fn sawn_with(trim: Trim, text: Str) -> List<Int> {
-  from_lengths(text, trim).cutting_plan.lengths
-    .flat_map(pulled => pulled.pieces)
-    .sorted_by(piece => piece.name[..])
-    .map(piece => Int(piece.sawn))
+test "the last of 26 pieces is z" {
+  [pipe] = from_lengths("up 78050 mm in 22").pipes else panic("there's one run")
+  expect [0, 1, 25].map(piece => pipe.piece_name(0, piece)) == ["1a", "1b", "1z"]
+  expect pipe.pieces.size == 26
 }
+
+test "trim doesn't lift the limit of 26 pieces" {
+  expect from_lengths("up 77950 mm in 22", 50).pipes[0].pieces.size == 26
+  expect from_lengths("north 3 m in 22\nup 78013 mm", 50) fails JobError {
+    line: 2,
+    message: "run 2 is too long for one 3000 mm length, and it would take more than 26 pieces",
+  }
+}
+
+test "a run that can't be split is refused, with its line and its number" {
+  (coupling, length, problem) = each(
+    ("", "4 m", "the table has no coupling for 22 mm, even with bushes"),
+    ("C,reducer,22x15,17,16,", "4 m", "the table has no coupling for 22 mm, even with bushes"),
+    ("C,coupling,22,17,16,", "78063 mm", "it would take more than 26 pieces"),
+    ("C,coupling,22,1600,1600,", "7 m", "a piece would be too short for its fittings"),
+  )
+
+  stock = catalog.read(
+    "code,kind,size,face,depth,length\nE,elbow,22,28,16,\nP,pipe,22,,,3000\n{coupling}"
+  )
+
+  expect make(job.read("22 mm pipe\nup 1 m\nnorth {length}\n# end"), stock) fails JobError {
+    line: 3,
+    message: "run 2 is too long for one 3000 mm length, and {problem}",
+  }
+}
+
+test "a run that can't be split says so if it's only too long with its trim" {
+  stock = catalog.read("code,kind,size,face,depth,length\nE,elbow,22,28,16,\nP,pipe,22,,,3000")
+  expect make(job.read("north 3 m in 22"), stock, trim: 1) fails JobError {
+    line: 1,
+    message: "run 1 is too long for one 3000 mm length with its trim, and the table has no coupling for 22 mm, even with bushes",
+  }
+}
+
+// --- Trim
 
 test "a piece is sawn longer for each of its open ends, but not for a tee's spare outlet" {
   expect sawn_with(30, "north 1950 mm in 22") == [1950 + 60]
@@ -216,22 +242,6 @@ test "a piece that no length would yield with its trim gets a joint moved or add
   )
 
   expect sawn_with(50, "22 mm pipe\n{said}").map(piece => "{piece}").join(" ") == sawn
-}
-
-test "trim doesn't lift the limit of 26 pieces" {
-  expect from_lengths("up 77950 mm in 22", 50).pipes[0].pieces.size == 26
-  expect from_lengths("north 3 m in 22\nup 78013 mm", 50) fails JobError {
-    line: 2,
-    message: "run 2 is too long for one 3000 mm length, and it would take more than 26 pieces",
-  }
-}
-
-test "a run that can't be split says so if it's only too long with its trim" {
-  stock = catalog.read("code,kind,size,face,depth,length\nE,elbow,22,28,16,\nP,pipe,22,,,3000")
-  expect make(job.read("north 3 m in 22"), stock, trim: 1) fails JobError {
-    line: 1,
-    message: "run 1 is too long for one 3000 mm length with its trim, and the table has no coupling for 22 mm, even with bushes",
-  }
 }
 
 // Whether the longest stock yields each piece, with this trim on its open ends.
