@@ -1,4 +1,5 @@
 import ./assembly
+import ./catalog { Catalog }
 import ./samples { Leg, Pipework, Step, planned }
 
 test "the lists show each allowance, and give a short run no length" {
@@ -125,15 +126,13 @@ test "a diameter whose only run is too short pulls no length, so there's no cutt
   expect not as_text(fitted).contains("Cutting plan")
 }
 
-test "the picked lengths are the cutting plan's, and yield each stocked piece just once" (
-  seed: u64,
-  saw: sawing.Saw,
-) {
-  stock = samples.offcut_shop()
-  fitted = plan.make(Pipework(seed).stretched(), stock, saw)
-  var pulled = Map<Text, Int>(), sawn = List<(Text, Int, Int)>(), left = 0, diameter = 0
+// Walks down the printed cutting plan. It expects each piece to fit what's left of its length, and
+// those lengths to be the ones that are picked. Returns each piece's name, diameter and Sawn,
+// sorted.
+fn checked_cutting_plan(fitted: Plan, stock: Catalog, saw: sawing.Saw) -> List<(Text, Text, Text)> {
+  var pulled = Map<Text, Int>(), pieces = List<(Text, Text, Text)>(), left = 0, diameter = 0
   for row in cutting_plan(fitted)?.rows else [] {
-    [pipe, code, length, run, cut, remains] = row.cells else panic("a row has 6 cells")
+    [pipe, code, length, run, sawn, remains] = row.cells else panic("a row has 6 cells")
     if not pipe.is_empty() {
       sold = stock.lengths.first_where(sold => sold.part.code == code) else panic("it's in stock")
       pulled.increment(code)
@@ -142,19 +141,28 @@ test "the picked lengths are the cutting plan's, and yield each stocked piece ju
       diameter = sold.diameter
     }
 
-    expect number(cut) <= left
-    left = max(left - number(cut) - saw, 0)
+    expect number(sawn) <= left
+    left = max(left - number(sawn) - saw, 0)
     expect number(remains) == left
-    sawn.push((run, diameter, number(cut)))
+    pieces.push((run, "{diameter}", sawn))
   }
-
-  listed = cut_list(fitted).rows.filter(row => row.cells[1] != "28" and not row.is_flagged)
-  expect sawn.sorted()
-    == listed.map(row => (row.cells[0], number(row.cells[1]), number(row.cells[10]))).sorted()
 
   picked = picking_list(fitted).rows.filter(row => row.cells[1].starts_with("P"))
   expect picked.map(row => (row.cells[1], number(row.cells[0])))
     == pulled.keys().sorted().map(code => (code, pulled[code]))
+
+  pieces.sorted()
+}
+
+test "the picked lengths are the cutting plan's, and yield each stocked piece just once" (
+  seed: u64,
+  saw: sawing.Saw,
+) {
+  stock = samples.offcut_shop()
+  fitted = plan.make(Pipework(seed).stretched(), stock, saw)
+  listed = cut_list(fitted).rows.filter(row => row.cells[1] != "28" and not row.is_flagged)
+  expect checked_cutting_plan(fitted, stock, saw)
+    == listed.map(row => (row.cells[0], row.cells[1], row.cells[10])).sorted()
 }
 
 test "trim adds two columns, and goes into the total of a diameter with no lengths" {
@@ -216,18 +224,9 @@ test "trim is only on open ends, and the other lists go by the cut list's Sawn" 
       == if row[10] == "TOO SHORT" { "- -" } else { "{extra} {number(row[10]) + extra}" }
   }
 
-  var sawn = List<(Text, Text)>(), left = 0
-  for row in cutting_plan(fitted)?.rows else [] {
-    [_, _, length, run, piece, remains] = row.cells else panic("a row has 6 cells")
-    if not length.is_empty() { left = number(length) }
-    expect number(piece) <= left
-    left = max(left - number(piece) - saw, 0)
-    expect number(remains) == left
-    sawn.push((run, piece))
-  }
-
   stocked = rows.filter(row => row[1] != "28" and row[12] != "-")
-  expect sawn.sorted() == stocked.map(row => (row[0], row[12])).sorted()
+  expect checked_cutting_plan(fitted, stock, saw)
+    == stocked.map(row => (row[0], row[1], row[12])).sorted()
 
   total = picking_list(fitted).rows.first_where(row => row.cells[2].starts_with("28 mm pipe"))
   expect (total.map(row => number(row.cells[0].trim_suffix(" mm"))) else 0)
