@@ -1,5 +1,6 @@
 #!/bin/sh
 # Tests the output and exit codes of the built program, $PROGRAM. It runs in an empty folder.
+# inputs_kept.py tests that --out never replaces the job.
 set -eu
 
 # Runs a command, saves what it prints in the files out and err, and checks its exit code.
@@ -26,21 +27,8 @@ expect_text sheet 1988
 echo 'east 55 mm, down 1 m' >> job
 expect_exit 1 "$PROGRAM" --fittings table < job
 expect_text err 'Run 3 is too short'
-
-# A job that's redirected from a file is an input too.
-expect_exit 2 "$PROGRAM" --fittings table --out job < job
-expect_text err 'one of the inputs'
-expect_text job 'two meters north'
 expect_exit 1 "$PROGRAM" --fittings table --out sheet < job
 expect_text sheet 'TOO SHORT'
-
-# So it is once a script has read some of it, or if it's open for writing too.
-after_first_line() { read -r _ && "$@"; }
-printf 'Smith, 12 Mill Lane\n22 mm pipe, north 2 m, up 1 m\n' > order
-expect_exit 2 after_first_line "$PROGRAM" --fittings table --out order < order
-expect_text order 'Mill Lane'
-expect_exit 2 "$PROGRAM" --fittings table --out job <> job
-expect_text job 'two meters north'
 
 expect_exit 2 "$PROGRAM" missing --fittings table
 expect_text err 'no such file or folder'
