@@ -50,9 +50,6 @@
   table has nothing for a junction. The junction is named, and it's reported before a run that can't be
   split, wherever they are.
 - Two runs in line stay two pieces, joined by a coupling or a reducer.
-- If the main isn't carried on after a branch, the junction is still a tee. Its straight-on outlet is
-  marked open, and has the diameter of the run that arrives.
-- A table that has a pipe row is refused if two of its columns are called `length`.
 - A larger fitting is bushed down if the table has no other, even at every socket. A bush is taken to go
   to the bottom of its socket.
 - The most compact parts reach least far from the fitting's center, added up over its outlets. So

@@ -61,6 +61,19 @@ test "the example job is cut as it was worked out by hand" with scenarios {
   })
 }
 
+const readme: [u8] = embed "../README.md"
+
+test "the README shows the lists that its example prints" with scenarios {
+  said = "22 mm pipe, two meters north, up one, then a branch to the left, 600 mm in 15"
+  with_tool(() => {
+    result = run_command("-f table --lists", input: "{said}\n")
+    expect result.exit_code == 0
+    shown = result.stdout.lines().map(line => if line.is_empty() { "\n" } else { "    {line}\n" })
+    expect readme.contains("echo \"{said}\" |")
+    expect readme.contains("It prints:\n\n{shown.join("")}\n")
+  })
+}
+
 test "the corner can be chosen, or the drawing left out" with scenarios {
   fitted = plan.make(job.read(spec_job), samples.shop())
   with_tool(() => {
