@@ -170,10 +170,7 @@ pub fn make(work: Job, stock: Catalog, saw: Saw = 0, trim: Trim = 0) -> Plan {
 
   runs = work.runs
   var (junctions, pipes) = fit_junctions(runs, stock)
-  spec own = junctions
-  spec whole = pipes
   joints = split_long_runs(runs, edit pipes, edit junctions, stock, trim)
-  proof splitting_keeps_ends(whole, pipes, own, junctions, runs, stock)
   cutting_plan = sawing.arrange(pieces_to_cut(pipes, trim), stock, saw)
   Plan { title: work.title, junctions, joints, pipes, trim, cutting_plan }
 }

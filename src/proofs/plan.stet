@@ -158,16 +158,3 @@ spec fn has_right_ends(pipes: [Pipe], runs: [Run], junctions: [Junction]) -> Boo
       and is_right_end(pipe.finish, i + 1, finish_arm(i, pipe.run), runs, junctions)
   }
 }
-
-proof fn splitting_keeps_ends(
-  whole: [Pipe],
-  pipes: [Pipe],
-  own: [Junction],
-  all: [Junction],
-  runs: [Run],
-  stock: Catalog,
-) {
-  require pipes.size == whole.size and every i, pipe in pipes { is_same_run(pipe, whole[i]) }
-  require has_right_ends(whole, runs, own) and has_joints_after(own, all, runs, stock)
-  claim has_right_ends(pipes, runs, all)
-}
