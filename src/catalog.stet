@@ -46,17 +46,8 @@ pub data TableError { line: Int, message: Text }
 
 type Kind = elbow | tee | coupling | reducer | bush | pipe
 
-// A row as it's written, but for its kind, which is in lower case.
-data Row {
-  line: Int,
-  code: Text,
-  kind: Text,
-  size: Text,
-  face: Text,
-  depth: Text,
-  length: Text,
-  description: Text,
-}
+// A row as it's written.
+data Row { line: Int, code: Str, size: Str, face: Str, depth: Str, length: Str, description: Str }
 
 const required_columns: List<Text> = ["code", "kind", "size", "face", "depth"]
 
@@ -83,7 +74,6 @@ fn read_rows(text: Str) -> Catalog {
     row = Row {
       line: reader.line,
       code: cell(reader.row, names, "code"),
-      kind: cell(reader.row, names, "kind").lower_ascii(),
       size: cell(reader.row, names, "size"),
       face: cell(reader.row, names, "face"),
       depth: cell(reader.row, names, "depth"),
@@ -95,13 +85,13 @@ fn read_rows(text: Str) -> Catalog {
     if codes.has(row.code) { fail row.error("the code {row.code} is used twice") }
     codes.add(row.code)
 
-    kind = Kind.from_name(row.kind)
+    kind = Kind.from_name(cell(reader.row, names, "kind").lower_ascii())
       else fail row.error("the kind must be elbow, tee, coupling, reducer, bush or pipe")
     match kind {
-      :elbow => catalog.fittings.push(row.fitting(:elbow))
-      :tee => catalog.fittings.push(row.fitting(:tee))
-      :coupling | :reducer => catalog.fittings.push(row.fitting(:straight))
-      :bush => catalog.bushes.push(row.bush())
+      :elbow => catalog.fittings.push(row.fitting(row.part(kind), :elbow))
+      :tee => catalog.fittings.push(row.fitting(row.part(kind), :tee))
+      :coupling | :reducer => catalog.fittings.push(row.fitting(row.part(kind), :straight))
+      :bush => catalog.bushes.push(row.bush(row.part(kind)))
       :pipe => {
         // Only pipe uses this column, so a table without any may repeat it.
         if names.count(name => name == "length") > 1 {
@@ -143,34 +133,34 @@ fn read_header(edit reader: csv.Reader) -> List<Text> {
 }
 
 // A column that isn't there is blank.
-fn cell(cells: [Text], names: [Text], column: Str) -> Text {
+fn cell(cells: [Text], names: [Text], column: Str) -> Str {
   if names.find_where(name => name == column) is some(at) { cells[at].trim() } else { "" }
 }
 
 fn Row.error(self, message: Str) -> TableError { TableError { line: @line, message } }
 
-fn Row.part(self, default_description: Str) -> Part {
-  description: Text = if @description.is_empty() { default_description } else { @description }
-  Part { code: @code, description }
+fn Row.part(self, kind: Kind) -> Part {
+  if not @description.is_empty() { return Part { code: @code, description: @description } }
+  Part { code: @code, description: "{kind.name} {@size}" }
 }
 
-fn Row.fitting(self, shape: Shape) -> Fitting {
+fn Row.fitting(self, take part: Part, shape: Shape) -> Fitting {
   diameters = @numbers("size", @size, shape.outlets)
   faces = @numbers("face", @face, shape.outlets)
   depths = @numbers("depth", @depth, shape.outlets)
   var sockets = List<Socket>()
   for i in 0..shape.outlets { sockets.push(@socket(diameters[i], faces[i], depths[i])) }
-  Fitting { part: @part("{@kind} {@size}"), shape, sockets }
+  Fitting { part, shape, sockets }
 }
 
-fn Row.bush(self) -> Bush {
+fn Row.bush(self, take part: Part) -> Bush {
   diameters = @numbers("size", @size, 2)
   if diameters[0] <= diameters[1] {
     fail @error("a bush's size is its spigot and then its smaller socket, as in 22x15")
   }
 
   socket = @socket(diameters[1], @numbers("face", @face, 1)[0], @numbers("depth", @depth, 1)[0])
-  Bush { part: @part("{@kind} {@size}"), spigot: diameters[0], socket }
+  Bush { part, spigot: diameters[0], socket }
 }
 
 fn Row.stock_length(self) -> StockLength {
@@ -180,7 +170,9 @@ fn Row.stock_length(self) -> StockLength {
     fail @error("a pipe's length must be at least {least_stock_length} mm, and not {length}")
   }
 
-  StockLength { part: @part("{diameter} mm pipe, {length} mm"), diameter, length }
+  var description: Text = @description
+  if description.is_empty() { description = "{diameter} mm pipe, {length} mm" }
+  StockLength { part: Part { code: @code, description }, diameter, length }
 }
 
 fn Row.socket(self, diameter: Mm, face: Mm, depth: Mm) -> Socket {
